@@ -1,0 +1,64 @@
+// What a feature's owners decide: the stages of its retirement, and what each one waits for.
+import json { Json }
+
+// Names are compared exactly, so a stray space would silently make a second team.
+pub type Name = Text where is_name(it), "can't be blank, or begin or end with a space"
+pub type Team = Name
+
+pub fn is_name(text: Str) -> Bool { not text.is_empty() and text.trim().size == text.size }
+
+// The kinds of stage, in the order in which they have to come.
+pub table Kind | needs_notice: Bool | heeds_objections: Bool | heeds_extensions: Bool {
+  announcement | false              | false                  | false
+  warning      | true               | false                  | false
+  trial_outage | true               | true                   | false
+  removal      | true               | true                   | true
+}
+
+pub data Stage {
+  name: Name,
+  kind: Kind,
+  notice_days: Size,     // How long each team's clock has to have run.
+  quiet_days: Size = 0,  // How many days in a row, up to yesterday, have to show no calls.
+}
+  where kind != :announcement or notice_days + quiet_days == 0,
+    "an announcement can't wait for notice or quiet days",
+    kind != :removal or quiet_days > 0, "removal needs quiet_days of at least 1"
+
+pub type Stages = List<Stage>
+  where has_both_ends(it), "must begin with the only announcement and end with the only removal",
+    never_eases(it), "a stage can't be of a milder kind, or need fewer days, than an earlier one"
+
+pub data Plan {
+  feature: Name,
+  stages: Stages,
+  // Teams that are known to depend on the feature, even if no log shows it.
+  teams: List<Team> = [],
+}
+
+pub Plan is Json
+
+pub fn Plan.removal(self) -> read Stage { @stages[@stages.size - 1] }
+
+pub fn has_both_ends(stages: [Stage]) -> Bool {
+  stages.size >= 2 and every at in 0..stages.size {
+    (stages[at].kind == :announcement) == (at == 0)
+      and (stages[at].kind == :removal) == (at == stages.size - 1)
+  }
+}
+
+// Without this, a late stage could be permitted while an earlier one was still refused.
+pub fn never_eases(stages: [Stage]) -> Bool {
+  every later in 0..stages.size {
+    every earlier in 0..later { asks_no_less(stages[later], stages[earlier]) }
+  }
+}
+
+fn asks_no_less(later: Stage, earlier: Stage) -> Bool {
+  Int(later.kind) >= Int(earlier.kind)
+    and later.notice_days >= earlier.notice_days
+    and later.quiet_days >= earlier.quiet_days
+}
+
+// A misspelled field is refused, since skipping it could drop a condition.
+pub fn parse(source: [u8]) -> Plan { json.decode_strict<Plan>(source) }

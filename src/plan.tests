@@ -1,0 +1,57 @@
+const announcement = `{"name": "announced", "kind": "announcement", "notice_days": 0}`
+const warning = `{"name": "warnings", "kind": "warning", "notice_days": 30}`
+const outage = `{"name": "brownout", "kind": "trial_outage", "notice_days": 30, "quiet_days": 2}`
+const removal = `{"name": "gone", "kind": "removal", "notice_days": 90, "quiet_days": 14}`
+
+fn source_with(stages: [Str]) -> Text {
+  `{"feature": "search-v1", "stages": [` + stages.join(",") + "]}"
+}
+
+fn complaint(source: Str) -> Text {
+  _ = parse(source) catch e { return "{e}" }
+  "accepted"
+}
+
+test "a plan is read with its stages in order" {
+  plan = parse(source_with([announcement, warning, outage, outage, removal]))
+  expect plan.stages.map(stage => stage.notice_days) == [0, 30, 30, 30, 90]
+  expect plan.removal() == Stage { name: "gone", kind: :removal, notice_days: 90, quiet_days: 14 }
+  expect parse(source_with([announcement, removal])).stages.size == 2
+}
+
+test "a plan runs from one announcement to one removal" {
+  source = each(
+    source_with([]),
+    source_with([removal]),
+    source_with([outage, removal]),
+    source_with([announcement, outage]),
+    source_with([announcement, announcement, removal]),
+    source_with([announcement, removal, removal]),
+  )
+  expect complaint(source).contains("must begin with the only announcement")
+}
+
+test "a stage can't ask less than an earlier one" {
+  source = each(
+    source_with([announcement, outage.replace("2}", "0}"), warning, removal]),
+    source_with([announcement, outage, removal.replace("90", "29")]),
+    source_with([announcement, outage, removal.replace("14", "1")]),
+  )
+  expect complaint(source).contains("than an earlier one")
+}
+
+test "a stage's own numbers have to make sense" {
+  expect complaint(source_with([announcement.replace("0", "1"), removal])).contains("can't wait")
+  expect complaint(source_with([announcement, removal.replace("14", "0")])).contains("at least 1")
+  expect parse(source_with([announcement, removal.replace("90", "-1")])) fails json.Error {
+    path: "stages[1].notice_days",
+    ..,
+  }
+}
+
+test "a misspelled field and a padded name are refused" {
+  misspelled = outage.replace("quiet_days", "quiet")
+  expect complaint(source_with([announcement, misspelled, removal])).contains("quiet")
+  padded = removal.replace("gone", each("gone ", ""))
+  expect complaint(source_with([announcement, padded])).contains("can't be blank")
+}
