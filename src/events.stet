@@ -1,0 +1,81 @@
+// The logs that people keep: notices, replacement releases, objections and extensions. None of them
+// has to be in order.
+import json { Json }
+import time { Date }
+import ./plan { Name, Team }
+
+pub data Notice { team: Team, sent: Date }
+
+pub data Replacement {
+  name: Name,
+  released: Date,
+  team: Team? = none,  // The only team that can use it. With none, every team can.
+  withdrawn: Date? = none,
+} where is_in_order(released, withdrawn), "can't be withdrawn before it's released"
+
+pub data Objection { team: Team, raised: Date, reason: Text, resolved: Date? = none }
+  where is_in_order(raised, resolved), "can't be resolved before it's raised"
+
+// `through` is the last day on which the extension holds.
+pub data Extension { team: Team, granted: Date, through: Date }
+  where granted <= through, "can't end before it's granted"
+
+pub data Events {
+  notices: List<Notice> = [],
+  replacements: List<Replacement> = [],
+  objections: List<Objection> = [],
+  extensions: List<Extension> = [],
+}
+
+pub Events is Json
+
+fn is_in_order(start: Date, end: Date?) -> Bool { start <= (end else start) }
+
+// A misspelled field is refused, since skipping it could drop an extension.
+pub fn parse(source: [u8]) -> Events { json.decode_strict<Events>(source) }
+
+// Whether the team had been told by the day with this number.
+pub spec fn Events.was_told_by(self, team: Str, day: Int) -> Bool {
+  any notice in @notices { notice.team == team and notice.sent.day_number() <= day }
+}
+
+// Whether a replacement that the team can still use was out by the day with this number.
+pub spec fn Events.had_replacement_by(self, team: Str, day: Int) -> Bool {
+  any one in @replacements {
+    one.withdrawn is none
+      and (one.team is none or one.team == team)
+      and one.released.day_number() <= day
+  }
+}
+
+// The date of the team's first notice. A reminder doesn't restart its clock.
+pub fn Events.told_on(self, team: Str) -> Date? {
+  claim every day: Int { is_by(result, day) == @was_told_by(team, day) }
+
+  earliest(@notices.filter(notice => notice.team == team).map(notice => notice.sent))
+}
+
+// When the team first had a replacement. One that was withdrawn doesn't count, since the time spent
+// moving to it was lost.
+pub fn Events.replacement_on(self, team: Str) -> Date? {
+  claim every day: Int { is_by(result, day) == @had_replacement_by(team, day) }
+
+  usable = @replacements.filter(one => one.withdrawn is none and (one.team else team) == team)
+  earliest(usable.map(one => one.released))
+}
+
+// The day on which the team's notice period starts, or none if it hasn't.
+pub fn Events.clock_start(self, team: Str) -> Date? {
+  // **Notice.** The clock starts on the first day when the team has both, and never earlier.
+  claim every day: Int {
+    is_by(result, day) == (@was_told_by(team, day) and @had_replacement_by(team, day))
+  }
+
+  max(try @told_on(team), try @replacement_on(team))
+}
+
+pub spec fn is_by(date: Date?, day: Int) -> Bool {
+  date is some(known) and known.day_number() <= day
+}
+
+fn earliest(dates: [Date]) -> Date? { dates.min() }

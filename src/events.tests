@@ -1,0 +1,65 @@
+import ./helpers { day }
+
+fn notice(team: Team, on: Int) -> Notice { Notice { team, sent: day(on) } }
+fn release(on: Int) -> Replacement { Replacement { name: "v2", released: day(on) } }
+
+fn complaint(source: Str) -> Text {
+  _ = parse(source) catch e { return "{e}" }
+  "accepted"
+}
+
+test "a clock needs both a notice and a replacement" {
+  expect Events { notices: [notice("ads", 3)] }.clock_start("ads") is none
+  expect Events { replacements: [release(3)] }.clock_start("ads") is none
+}
+
+test "each team's clock starts on the later of the two" {
+  events = Events { notices: [notice("ads", 3), notice("maps", 9)], replacements: [release(5)] }
+  expect events.clock_start("ads") == day(5)
+  expect events.clock_start("maps") == day(9)
+  expect events.clock_start("mail") is none
+}
+
+test "reminders and later releases don't restart a clock, in whatever order they're listed" {
+  events = Events {
+    notices: [notice("ads", 40), notice("ads", 3), notice("ads", 20)],
+    replacements: [release(30), release(1)],
+  }
+
+  expect events.clock_start("ads") == day(3)
+}
+
+test "a replacement for one team starts no other team's clock" {
+  events = Events {
+    notices: [notice("ads", 0), notice("maps", 0)],
+    replacements: [Replacement { ..release(5), team: "maps" }],
+  }
+
+  expect events.clock_start("maps") == day(5)
+  expect events.clock_start("ads") is none
+}
+
+test "withdrawing a replacement stops the clock, and the next one starts it afresh" {
+  var events = Events {
+    notices: [notice("ads", 0)],
+    replacements: [Replacement { ..release(5), withdrawn: day(20) }],
+  }
+
+  expect events.clock_start("ads") is none
+  events.replacements.push(release(25))
+  expect events.clock_start("ads") == day(25)
+}
+
+test "events are read from JSON, and an impossible or misspelled one is refused" {
+  expect parse(`{"notices": [{"team": "ads", "sent": "2027-01-04"}]}`)
+    == Events { notices: [notice("ads", 3)] }
+  expect complaint(`{"extentions": []}`).contains("extentions")
+  expect complaint(`{"notices": [{"team": "ads", "sent": "2027-02-30"}]}`).contains("sent")
+
+  extension = `{"team": "ads", "granted": "2027-01-02", "through": "2027-01-01"}`
+  expect complaint(`{"extensions": [` + extension + "]}").contains("can't end before")
+  objection = `{"team": "ads", "reason": "", "raised": "2027-01-02", "resolved": "2027-01-01"}`
+  expect complaint(`{"objections": [` + objection + "]}").contains("can't be resolved before")
+  replacement = `{"name": "v2", "released": "2027-01-02", "withdrawn": "2027-01-01"}`
+  expect complaint(`{"replacements": [` + replacement + "]}").contains("can't be withdrawn before")
+}
