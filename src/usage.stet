@@ -1,0 +1,88 @@
+// The usage log: which days it covers, and on which of them each team called the feature.
+import time { Date, DayNumber }
+import ./plan { Team }
+
+// A day that isn't in `logged` is missing: nobody knows who called on it.
+pub type UsageLog {
+  pub readonly logged: Set<DayNumber> = Set(),
+  pub readonly calls: Map<Team, Set<DayNumber>> = Map(),
+}
+
+pub fn UsageLog.new() -> UsageLog { UsageLog {} }
+
+pub spec fn UsageLog.is_logged(self, day: Int) -> Bool {
+  DayNumber.of(day) is some(number) and @logged.has(number)
+}
+
+pub spec fn UsageLog.called(self, team: Team, day: DayNumber) -> Bool {
+  @calls.get(team) is some(days) and days.has(day)
+}
+
+// Records that the log covers a day, so that a team with no call on it was quiet.
+pub fn UsageLog.add_day(edit self, date: Date) {
+  claim every day: Int {
+    @is_logged(day) == ((old self).is_logged(day) or day == date.day_number())
+  }
+
+  claim identical(@calls, old @calls)
+
+  @logged.add(date.day_number())
+}
+
+// Records that a team called on a day, which the log then covers. Days may come in any order.
+pub fn UsageLog.add_call(edit self, date: Date, team: Team) {
+  claim every day: Int {
+    @is_logged(day) == ((old self).is_logged(day) or day == date.day_number())
+  }
+
+  claim every other: Team {
+    every day: DayNumber {
+      @called(other, day)
+        == ((old self).called(other, day) or (other == team and day == date.day_number()))
+    }
+  }
+
+  @add_day(date)
+  @calls.get_or_insert(team, Set()).add(date.day_number())
+}
+
+// How many days in a row the log covers, counting back from yesterday. Today isn't over, so it
+// never counts.
+pub fn UsageLog.logged_run(self, today: Date) -> Size {
+  claim every day in today.day_number() - result..today.day_number() { @is_logged(day) }
+  claim not @is_logged(today.day_number() - result - 1)
+
+  end = today.day_number()
+  var start = end
+  while DayNumber.of(start - 1) is some(previous) and @logged.has(previous) {
+    invariant start <= end and every day in start..end { @is_logged(day) }
+
+    start = previous
+  }
+
+  end - start
+}
+
+pub fn UsageLog.last_call(self, team: Team) -> Date? {
+  claim if result is some(last) { @called(team, last.day_number()) }
+  claim every day: DayNumber {
+    if @called(team, day) { result is some(last) and day <= last.day_number() }
+  }
+
+  days = try @calls.get(team)
+  Date.from_day_number(try days.keys().max())
+}
+
+// How many days in a row the team has been quiet, counting back from yesterday. A call today
+// makes it 0.
+pub fn UsageLog.quiet_run(self, team: Team, today: Date) -> Size {
+  // **Quiet days.** Every day that counts is in the log, and shows no call.
+  claim every day in today.day_number() - result..today.day_number() { @is_logged(day) }
+  claim every day: DayNumber {
+    if result > 0 and @called(team, day) { day < today.day_number() - result }
+  }
+
+  covered = @logged_run(today)
+  last = @last_call(team) else return covered
+  if last >= today { 0 } else { min(covered, time.days_between(last, today) - 1) }
+}
