@@ -29,16 +29,22 @@ pub type Stages = List<Stage>
   where has_both_ends(it), "must begin with the only announcement and end with the only removal",
     never_eases(it), "a stage can't be of a milder kind, or need fewer days, than an earlier one"
 
+pub type QuietSpell = Size where it > 0, "must be at least 1"
+
 pub data Plan {
   feature: Name,
   stages: Stages,
   // Teams that are known to depend on the feature, even if no log shows it.
   teams: List<Team> = [],
+  gone_quiet_days: QuietSpell? = none,
 }
 
 pub Plan is Json
 
 pub fn Plan.removal(self) -> read Stage { @stages[@stages.size - 1] }
+
+// After this many quiet days a team has gone quiet, and its next call is a return.
+pub fn Plan.quiet_spell(self) -> QuietSpell { @gone_quiet_days else @removal().quiet_days }
 
 pub fn has_both_ends(stages: [Stage]) -> Bool {
   stages.size >= 2 and every at in 0..stages.size {

@@ -55,3 +55,10 @@ test "a misspelled field and a padded name are refused" {
   padded = removal.replace("gone", each("gone ", ""))
   expect complaint(source_with([announcement, padded])).contains("can't be blank")
 }
+
+test "a team has gone quiet after removal's run, unless the plan says otherwise" {
+  source = source_with([announcement, removal])
+  expect parse(source).quiet_spell() == 14
+  expect parse(source.replace(`"stages"`, `"gone_quiet_days": 5, "stages"`)).quiet_spell() == 5
+  expect complaint(source.replace(`"stages"`, `"gone_quiet_days": 0, "stages"`)).contains("least 1")
+}

@@ -1,6 +1,6 @@
 // The usage log: which days it covers, and on which of them each team called the feature.
 import time { Date, DayNumber }
-import ./plan { Team }
+import ./plan { QuietSpell, Team }
 
 // A day that isn't in `logged` is missing: nobody knows who called on it.
 pub type UsageLog {
@@ -85,4 +85,30 @@ pub fn UsageLog.quiet_run(self, team: Team, today: Date) -> Size {
   covered = @logged_run(today)
   last = @last_call(team) else return covered
   if last >= today { 0 } else { min(covered, time.days_between(last, today) - 1) }
+}
+
+// A call from a team that had gone quiet, with its longest quiet run since its previous call.
+pub data Return { date: Date, quiet_days: Size }
+
+// The team's returns, oldest first. Its first call ever isn't one.
+pub fn UsageLog.returns(self, team: Team, spell: QuietSpell) -> List<Return> {
+  calls = @calls.get(team) else return []
+  var found = List<Return>(), has_called = false, run = 0, longest = 0
+  for day in @logged.keys().sorted() {
+    if calls.has(day) {
+      if has_called and longest >= spell {
+        found.push(Return { date: Date.from_day_number(day), quiet_days: longest })
+      }
+
+      has_called = true
+      run = 0
+      longest = 0
+    } else {
+      follows_on = DayNumber.of(day - 1) is some(previous) and @logged.has(previous)
+      run = if follows_on { run + 1 } else { 1 }
+      longest = max(longest, run)
+    }
+  }
+
+  found
 }

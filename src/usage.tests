@@ -39,3 +39,39 @@ test "a run may reach the calendar's first day" {
   log.add_day(Date.of(0, 1, 1) else panic("that's a date"))
   expect log.logged_run(Date.of(0, 1, 2) else panic("that's a date")) == 1
 }
+
+fn returns_in(days: Str) -> List<Return> { log_of("ads", days).returns("ads", 3) }
+
+test "a call after the whole quiet spell is a return, and a first call isn't" {
+  expect returns_in("x..x") == []
+  expect returns_in("....x") == []
+  expect returns_in("x...xx....x.")
+    == [Return { date: day(4), quiet_days: 3 }, Return { date: day(10), quiet_days: 4 }]
+}
+
+test "missing days don't make a team quiet, or hide that it had been" {
+  expect returns_in("x????x") == []
+  expect returns_in("x..?..x") == []
+  expect returns_in("x...?.x") == [Return { date: day(6), quiet_days: 3 }]
+}
+
+table Mark | text: Str {
+  call     | "x"
+  quiet    | "."
+  missing  | "?"
+}
+
+test "runs and returns match a reading of the log as text" (marks: List<(Mark, Bool)>) {
+  days = marks.map(((mark, is_long)) => mark.text.repeat(if is_long { 3 } else { 1 })).join("")
+  expect run_after(days) == days.replace("x", "?").split('?').last()?.size
+
+  var expected = List<Return>()
+  for at, mark in days.bytes {
+    if mark != 'x' { continue }
+    previous = days[..at].find_last('x') else continue
+    longest = days[previous + 1..at].split('?').map(run => run.size).max() else 0
+    if longest >= 3 { expected.push(Return { date: day(at), quiet_days: longest }) }
+  }
+
+  expect returns_in(days) == expected
+}
