@@ -1,6 +1,8 @@
 // What the tests of several modules share.
 import time { Date }
-import ./plan { Team }
+import ./events { Events, Notice, Replacement }
+import ./plan { Plan, Stage, Team }
+import ./records { Records }
 import ./usage { UsageLog }
 
 // Day 0 is 2027-01-01.
@@ -18,4 +20,28 @@ pub fn log_of(team: Team, days: Str) -> UsageLog {
   }
 
   log
+}
+
+pub fn small_plan() -> Plan {
+  Plan {
+    feature: "search-v1",
+    stages: [
+      Stage { name: "announced", kind: :announcement, notice_days: 0 },
+      Stage { name: "warnings", kind: :warning, notice_days: 2 },
+      Stage { name: "brownout", kind: :trial_outage, notice_days: 4 },
+      Stage { name: "removed", kind: :removal, notice_days: 8, quiet_days: 3 },
+    ],
+  }
+}
+
+// The records of one team, ads, whose clock starts on day 0.
+pub fn ads_records(days: Str) -> Records {
+  Records {
+    plan: small_plan(),
+    events: Events {
+      notices: [Notice { team: "ads", sent: day(0) }],
+      replacements: [Replacement { name: "v2", released: day(0) }],
+    },
+    usage: log_of("ads", days),
+  }
 }

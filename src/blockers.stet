@@ -1,0 +1,150 @@
+// What holds a stage back. Each rule has a function, and a spec that says on which days it's met.
+import time { Date, DayNumber }
+import ./events { Events }
+import ./plan { Stage, Team }
+import ./records { Records }
+import ./usage { UsageLog }
+
+pub type Reason =
+  | not_told
+  | no_replacement
+  | notice_running(since: Date)
+  | recent_call(last: Date)
+  | objection(raised: Date, reason: Text)
+  | extension(through: Date)
+  | log_gap(logged_days: Size)  // The day before this many days is missing.
+
+// Whether somebody has to do something, because waiting won't clear it.
+pub fn Reason.needs_action(self) -> Bool {
+  match self {
+    :not_told | :no_replacement | :objection(_, _) => true
+    :notice_running(_) | :recent_call(_) | :extension(_) | :log_gap(_) => false
+  }
+}
+
+pub data Blocker {
+  team: Team?,  // None for a gap in the log, which is no team's doing.
+  reason: Reason,
+  days_left: Int,  // Until it clears, if any action that it needs is taken today.
+}
+
+// Whether waiting for this many days, with no further calls, is enough to clear them all.
+pub spec fn lapse_within(found: [Blocker], days: Int) -> Bool {
+  every blocker in found {
+    not blocker.reason.needs_action() and blocker.days_left <= days
+  }
+}
+
+// Whether the team leaves the stage free on the day with this number, if nothing more is logged.
+pub spec fn team_allows(records: Records, stage: Stage, team: Team, day: Int) -> Bool {
+  (not stage.kind.needs_notice or had_notice(records.events, team, day - stage.notice_days))
+    and (stage.quiet_days == 0 or is_quiet_from(records.usage, team, day - stage.quiet_days))
+    and (not stage.kind.heeds_objections or has_no_objection(records.events, team))
+    and (not stage.kind.heeds_extensions or has_no_extension(records.events, team, day))
+}
+
+spec fn had_notice(events: Events, team: Team, day: Int) -> Bool {
+  events.was_told_by(team, day) and events.had_replacement_by(team, day)
+}
+
+spec fn is_quiet_from(usage: UsageLog, team: Team, first: Int) -> Bool {
+  every day: DayNumber { not usage.called(team, day) or day < first }
+}
+
+spec fn has_no_objection(events: Events, team: Team) -> Bool {
+  every objection in events.objections { objection.team != team or objection.resolved is not none }
+}
+
+spec fn has_no_extension(events: Events, team: Team, day: Int) -> Bool {
+  every extension in events.extensions {
+    extension.team != team or extension.through.day_number() < day
+  }
+}
+
+// How one team holds a stage back today.
+pub fn of_team(records: Records, stage: Stage, team: Team, today: Date) -> List<Blocker> {
+  // **Fair blame.** A team has a blocker exactly when it holds the stage back.
+  claim result.is_empty() == team_allows(records, stage, team, today.day_number())
+  claim every blocker in result { blocker.team == team }
+  claim every wait: Size {
+    lapse_within(result, wait) == team_allows(records, stage, team, today.day_number() + wait)
+  }
+
+  var found = List<Blocker>()
+  if stage.kind.needs_notice {
+    found += for_notice(records.events, stage.notice_days, team, today)
+  }
+
+  if stage.quiet_days > 0 {
+    found += for_calls(records.usage, stage.quiet_days, team, today)
+  }
+
+  if stage.kind.heeds_objections { found += for_objections(records.events, team) }
+  if stage.kind.heeds_extensions { found += for_extensions(records.events, team, today) }
+  found
+}
+
+// Whether these are all the team's, and all still stand today.
+spec fn stand_against(found: [Blocker], team: Team) -> Bool {
+  every blocker in found {
+    blocker.team == team and (blocker.reason.needs_action() or blocker.days_left > 0)
+  }
+}
+
+fn for_notice(events: Events, notice_days: Size, team: Team, today: Date) -> List<Blocker> {
+  claim stand_against(result, team)
+  claim every wait: Size {
+    lapse_within(result, wait) == had_notice(events, team, today.day_number() + wait - notice_days)
+  }
+
+  var found = List<Blocker>()
+  if events.clock_start(team) is some(start) {
+    days_left = notice_days - time.days_between(start, today)
+    if days_left > 0 {
+      found.push(Blocker { team, reason: :notice_running(start), days_left })
+    }
+  } else {
+    if events.told_on(team) is none {
+      found.push(Blocker { team, reason: :not_told, days_left: notice_days })
+    }
+
+    if events.replacement_on(team) is none {
+      found.push(Blocker { team, reason: :no_replacement, days_left: notice_days })
+    }
+  }
+
+  found
+}
+
+fn for_calls(usage: UsageLog, quiet_days: Size, team: Team, today: Date) -> List<Blocker> {
+  claim stand_against(result, team)
+  claim every wait: Size {
+    lapse_within(result, wait) == is_quiet_from(usage, team, today.day_number() + wait - quiet_days)
+  }
+
+  last = usage.last_call(team) else return []
+  days_left = quiet_days + 1 - time.days_between(last, today)
+  if days_left > 0 { [Blocker { team, reason: :recent_call(last), days_left }] } else { [] }
+}
+
+fn for_objections(events: Events, team: Team) -> List<Blocker> {
+  claim stand_against(result, team)
+  claim every wait: Size { lapse_within(result, wait) == has_no_objection(events, team) }
+
+  events.objections
+    .filter(one => one.team == team and one.resolved is none)
+    .map(one => Blocker { team, reason: :objection(one.raised, one.reason), days_left: 0 })
+}
+
+// A later, shorter extension doesn't cut an earlier one short.
+fn for_extensions(events: Events, team: Team, today: Date) -> List<Blocker> {
+  claim stand_against(result, team)
+  claim every wait: Size {
+    lapse_within(result, wait) == has_no_extension(events, team, today.day_number() + wait)
+  }
+
+  ends = events.extensions.filter(one => one.team == team).map(one => one.through)
+  through = ends.max() else return []
+  days_left = time.days_between(today, through) + 1
+  if days_left > 0 { [Blocker { team, reason: :extension(through), days_left }] } else { [] }
+}
