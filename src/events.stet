@@ -79,3 +79,21 @@ pub spec fn is_by(date: Date?, day: Int) -> Bool {
 }
 
 fn earliest(dates: [Date]) -> Date? { dates.min() }
+
+// The events as they stood at the end of a day.
+pub fn Events.as_of(self, date: Date) -> Events {
+  Events {
+    notices: @notices.filter(notice => notice.sent <= date),
+    replacements: @replacements
+      .filter(one => one.released <= date)
+      .map(one => Replacement { ..one, withdrawn: unless_after(one.withdrawn, date) }),
+    objections: @objections
+      .filter(one => one.raised <= date)
+      .map(one => Objection { ..one, resolved: unless_after(one.resolved, date) }),
+    extensions: @extensions.filter(extension => extension.granted <= date),
+  }
+}
+
+fn unless_after(end: Date?, date: Date) -> Date? {
+  if (try end) <= date { end } else { none }
+}

@@ -1,5 +1,6 @@
 // All that's on record about one feature.
-import ./events { Events }
+import time { Date }
+import ./events { Events, is_by }
 import ./plan { Plan, Team }
 import ./usage { UsageLog }
 
@@ -26,4 +27,30 @@ pub fn Records.teams(self) -> List<Team> {
     + @events.objections.map(objection => objection.team)
     + @events.extensions.map(extension => extension.team)
   Set.of(named).keys().sorted()
+}
+
+// The date of the last thing that's logged as having happened. An extension's end isn't one.
+pub fn Records.latest_entry(self) -> Date? {
+  claim every day: Int {
+    if result is none or is_by(result, day) { @is_settled_by(day) }
+  }
+
+  dates = @events.notices.map(notice => notice.sent)
+    + @events.replacements.map(replacement => replacement.withdrawn else replacement.released)
+    + @events.objections.map(objection => objection.resolved else objection.raised)
+    + @events.extensions.map(extension => extension.granted)
+    + @usage.logged.map(day => Date.from_day_number(day))
+  dates.max()
+}
+
+// Whether every resolution that's on record had happened by the day with this number.
+pub spec fn Records.is_settled_by(self, day: Int) -> Bool {
+  every objection in @events.objections {
+    objection.resolved is none or is_by(objection.resolved, day)
+  }
+}
+
+// The records as they stood at the end of a day, without anything that happened later.
+pub fn Records.as_of(self, date: Date) -> Records {
+  Records { plan: @plan, events: @events.as_of(date), usage: @usage.as_of(date) }
 }

@@ -1,4 +1,4 @@
-import ./events { Extension, Notice, Objection }
+import ./events { Extension, Notice, Objection, Replacement }
 import ./helpers { ads_records, day }
 
 test "every team that's named anywhere is listed once, in order" {
@@ -10,4 +10,33 @@ test "every team that's named anywhere is listed once, in order" {
   records.events.objections.push(Objection { team: "objector", raised: day(0), reason: "" })
   records.events.extensions.push(Extension { team: "extended", granted: day(0), through: day(1) })
   expect records.teams() == ["ads", "caller", "extended", "objector", "planned", "served", "told"]
+}
+
+type Entry = call | quiet_day | notice | release | withdrawal | objection | resolution | extension
+
+// The same records, with one more thing that happened on day 5.
+fn with_entry(take records: Records, entry: Entry) -> Records {
+  edit logs = records.events
+  match entry {
+    :call => records.usage.add_call(day(5), "maps")
+    :quiet_day => records.usage.add_day(day(5))
+    :notice => logs.notices.push(Notice { team: "maps", sent: day(5) })
+    :release => logs.replacements.push(Replacement { name: "v3", released: day(5) })
+    :withdrawal => logs.replacements[0].withdrawn = day(5)
+    :objection => logs.objections.push(Objection { team: "maps", raised: day(5), reason: "" })
+    :resolution => logs.objections[0].resolved = day(5)
+    :extension => logs.extensions.push(Extension { team: "ads", granted: day(5), through: day(9) })
+  }
+
+  records
+}
+
+test "each kind of entry has a date, and isn't there on the day before" {
+  var before = ads_records("x.")
+  before.events.objections.push(Objection { team: "ads", raised: day(0), reason: "" })
+  after = with_entry(before, each(Entry.all))
+  expect before.latest_entry() == day(1)
+  expect after.latest_entry() == day(5)
+  expect after.as_of(day(4)) == before
+  expect after.as_of(day(5)) == after
 }

@@ -112,3 +112,15 @@ pub fn UsageLog.returns(self, team: Team, spell: QuietSpell) -> List<Return> {
 
   found
 }
+
+// The log as it stood at the end of a day. A team whose first call came later isn't in it.
+pub fn UsageLog.as_of(self, date: Date) -> UsageLog {
+  last = date.day_number()
+  var calls = Map<Team, Set<DayNumber>>()
+  for team, days in @calls {
+    kept = days.filter(day => day <= last)
+    if not kept.is_empty() { calls[team] = kept }
+  }
+
+  UsageLog { logged: @logged.filter(day => day <= last), calls }
+}
