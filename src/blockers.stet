@@ -61,6 +61,60 @@ spec fn has_no_extension(events: Events, team: Team, day: Int) -> Bool {
   }
 }
 
+// Whether the stage is free on the day with this number, if nobody calls again and every day from
+// today on gets logged.
+pub spec fn allows(records: Records, stage: Stage, today: Date, day: Int) -> Bool {
+  has_no_gap(records.usage, day - stage.quiet_days, today) and every team: Team {
+    not records.names(team) or team_allows(records, stage, team, day)
+  }
+}
+
+spec fn has_no_gap(usage: UsageLog, first: Int, today: Date) -> Bool {
+  every day in first..today.day_number() { usage.is_logged(day) }
+}
+
+// All that holds a stage back today: a gap in the log, and then each team's blockers.
+pub fn of_stage(records: Records, stage: Stage, today: Date) -> List<Blocker> {
+  claim result.is_empty() == allows(records, stage, today, today.day_number())
+  claim every wait: Size {
+    lapse_within(result, wait) == allows(records, stage, today, today.day_number() + wait)
+  }
+
+  var found = for_gaps(records.usage, stage.quiet_days, today)
+  teams = records.teams()
+  for at, team in teams {
+    invariant every wait: Size {
+      lapse_within(found, wait)
+        == (has_no_gap(records.usage, today.day_number() + wait - stage.quiet_days, today)
+          and every done in teams[..at] {
+            team_allows(records, stage, done, today.day_number() + wait)
+          })
+    }
+
+    invariant found.is_empty() == lapse_within(found, 0)
+
+    found += of_team(records, stage, team, today)
+  }
+
+  found
+}
+
+// This holds even if there are no teams, since an empty log doesn't show that nobody calls.
+fn for_gaps(usage: UsageLog, quiet_days: Size, today: Date) -> List<Blocker> {
+  claim result.is_empty() == has_no_gap(usage, today.day_number() - quiet_days, today)
+  claim every wait: Size {
+    lapse_within(result, wait) == has_no_gap(usage, today.day_number() + wait - quiet_days, today)
+  }
+
+  logged_days = usage.logged_run(today)
+  days_left = quiet_days - logged_days
+  if days_left > 0 {
+    [Blocker { team: none, reason: :log_gap(logged_days), days_left }]
+  } else {
+    []
+  }
+}
+
 // How one team holds a stage back today.
 pub fn of_team(records: Records, stage: Stage, team: Team, today: Date) -> List<Blocker> {
   // **Fair blame.** A team has a blocker exactly when it holds the stage back.

@@ -1,0 +1,119 @@
+// The library's entry point: `assess` folds a feature's records into its standing on one day.
+import time { Date, DayNumber }
+import ./blockers { Blocker, allows }
+import ./events { is_by }
+import ./plan { Name, Stage, Team }
+import ./records { Records }
+import ./usage { Return }
+
+pub data Standing {
+  feature: Name,
+  today: Date,
+  permitted: Stage,      // The furthest stage that nothing holds back.
+  holdouts: List<Team>,  // The teams that hold removal back, in order of name.
+  stages: List<StageStanding>,
+  teams: List<TeamStanding>,
+}
+
+pub data StageStanding { stage: Stage, blockers: List<Blocker> }
+
+pub data TeamStanding {
+  team: Team,
+  told: Date?,
+  replacement: Date?,
+  clock_start: Date?,
+  last_call: Date?,
+  quiet_days: Size,
+  returns: List<Return>,
+}
+
+// Something is logged as having happened after today. That's refused, since skipping it could hide
+// a call or an extension with a mistyped date. To look at a past day, use `Records.as_of`.
+pub data FutureEntry { date: Date }
+
+pub fn assess(records: Records, today: Date) -> Standing {
+  spec now = today.day_number()
+
+  claim fails == (records.latest_entry() is some(date) and date > today)
+
+  // **The stage permitted** is the last one that the rules allow.
+  claim if succeeds {
+    any at in 0..records.plan.stages.size {
+      result.permitted == records.plan.stages[at]
+        and allows(records, result.permitted, today, now)
+        and every later in at + 1..records.plan.stages.size {
+          not allows(records, records.plan.stages[later], today, now)
+        }
+    }
+  }
+
+  claim if succeeds {
+    every team: Team {
+      result.holdouts.has(team)
+        == (records.names(team)
+          and not blockers.team_allows(records, records.plan.removal(), team, now))
+    }
+  }
+
+  // The harms that must never happen, stated on the logs themselves.
+  claim if succeeds and result.permitted.kind == :removal {
+    every extension in records.events.extensions { extension.through < today }
+  }
+
+  claim if succeeds and result.permitted.kind is :trial_outage | :removal {
+    every objection in records.events.objections { is_by(objection.resolved, now) }
+  }
+
+  claim if succeeds {
+    every day in now - result.permitted.quiet_days..now { records.usage.is_logged(day) }
+  }
+
+  claim if succeeds and result.permitted.kind != :announcement {
+    every team: Team {
+      every day: DayNumber {
+        if records.usage.called(team, day) {
+          records.events.was_told_by(team, now - result.permitted.notice_days)
+            and records.events.had_replacement_by(team, now - result.permitted.notice_days)
+            and (result.permitted.kind != :removal or day < now - result.permitted.quiet_days)
+        }
+      }
+    }
+  }
+
+  if records.latest_entry() is some(date) and date > today { fail FutureEntry { date } }
+
+  stages = records.plan.stages.map(stage => StageStanding {
+    stage,
+    blockers: blockers.of_stage(records, stage, today),
+  })
+
+  furthest = stages.find_last_where(one => one.blockers.is_empty())
+    else panic("nothing holds an announcement back")
+
+  // Whoever has an extension or an objection is one of the teams that were asked.
+  prove every extension in records.events.extensions { records.names(extension.team) }
+  prove every objection in records.events.objections { records.names(objection.team) }
+
+  teams = records.teams()
+  removal = records.plan.removal()
+  Standing {
+    feature: records.plan.feature,
+    today,
+    permitted: records.plan.stages[furthest],
+    holdouts: teams.filter(team => not blockers.of_team(records, removal, team, today).is_empty()),
+    stages,
+    teams: teams.map(team => team_standing(records, team, today)),
+  }
+}
+
+fn team_standing(records: Records, team: Team, today: Date) -> TeamStanding {
+  TeamStanding {
+    team,
+    told: records.events.told_on(team),
+    replacement: records.events.replacement_on(team),
+    clock_start: records.events.clock_start(team),
+    last_call: records.usage.last_call(team),
+    quiet_days: records.usage.quiet_run(team, today),
+    returns: records.usage.returns(team, records.plan.quiet_spell()),
+  }
+}

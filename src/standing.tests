@@ -1,0 +1,54 @@
+import ./events { Events, Extension, Notice }
+import ./helpers { ads_records, day }
+
+fn stage_on(records: Records, today: Int) -> Text {
+  assess(records.as_of(day(today)), day(today)).permitted.name
+}
+
+test "a feature moves through its stages as the notice runs" {
+  records = ads_records("x.........")
+  expect [0, 1, 2, 3, 4, 7, 8].map(today => stage_on(records, today))
+    == ["announced", "announced", "warnings", "warnings", "brownout", "brownout", "removed"]
+}
+
+test "the slowest team's clock decides" {
+  var records = ads_records("x.........")
+  records.usage.add_call(day(1), "maps")
+  expect stage_on(records, 9) == "announced"
+  records.events.notices.push(Notice { team: "maps", sent: day(6) })
+  expect stage_on(records, 9) == "warnings"
+  expect assess(records, day(9)).holdouts == ["maps"]
+}
+
+test "an extension holds the feature open, even for a team that has never called" {
+  var records = ads_records("x..........")
+  records.events.notices.push(Notice { team: "maps", sent: day(0) })
+  records.events.extensions.push(Extension { team: "maps", granted: day(1), through: day(9) })
+  expect stage_on(records, 9) == "brownout"
+  expect stage_on(records, 10) == "removed"
+}
+
+test "a gap in the log holds removal back, and no team is blamed" {
+  standing = assess(ads_records("x......?.."), day(10))
+  expect standing.permitted.name == "brownout"
+  expect standing.stages[3].blockers == [Blocker { team: none, reason: :log_gap(2), days_left: 1 }]
+  expect standing.holdouts == []
+}
+
+test "a feature with no teams still needs its quiet days in the log" {
+  expect stage_on(Records { ..ads_records(""), events: Events {} }, 3) == "brownout"
+  expect stage_on(Records { ..ads_records("..."), events: Events {} }, 3) == "removed"
+}
+
+test "a team that returns takes removal away again, and keeps its clock" {
+  records = ads_records("x........x.")
+  expect stage_on(records, 8) == "removed"
+  standing = assess(records, day(11))
+  expect standing.permitted.name == "brownout"
+  expect standing.teams[0].clock_start == day(0)
+  expect standing.teams[0].returns == [Return { date: day(9), quiet_days: 8 }]
+}
+
+test "an entry that's dated after today is refused" {
+  expect assess(ads_records("x........x"), day(8)) fails FutureEntry { date: day(9) }
+}
