@@ -22,10 +22,12 @@ pub fn Reason.needs_action(self) -> Bool {
   }
 }
 
+pub type Wait = Int where it >= 0
+
 pub data Blocker {
   team: Team?,  // None for a gap in the log, which is no team's doing.
   reason: Reason,
-  days_left: Int,  // Until it clears, if any action that it needs is taken today.
+  days_left: Wait,  // Until it clears, if any action that it needs is taken today.
 }
 
 // Whether waiting for this many days, with no further calls, is enough to clear them all.

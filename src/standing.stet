@@ -1,6 +1,6 @@
 // The library's entry point: `assess` folds a feature's records into its standing on one day.
 import time { Date, DayNumber }
-import ./blockers { Blocker, allows }
+import ./blockers { Blocker, allows, lapse_within }
 import ./events { is_by }
 import ./plan { Name, Stage, Team }
 import ./records { Records }
@@ -9,11 +9,18 @@ import ./usage { Return }
 pub data Standing {
   feature: Name,
   today: Date,
-  permitted: Stage,      // The furthest stage that nothing holds back.
+  permitted: Stage,  // The furthest stage that nothing holds back.
+  earliest_removal: Forecast,
   holdouts: List<Team>,  // The teams that hold removal back, in order of name.
   stages: List<StageStanding>,
   teams: List<TeamStanding>,
 }
+
+// When removal could come, if nobody calls again and every day from today on gets logged.
+pub type Forecast =
+  | on(Date)          // Waiting is enough.
+  | if_settled(Date)  // Only if all that needs action, such as an objection, is settled today.
+  | past_calendar     // After 9999-12-31, as with an extension that's meant to last forever.
 
 pub data StageStanding { stage: Stage, blockers: List<Blocker> }
 
@@ -52,6 +59,16 @@ pub fn assess(records: Records, today: Date) -> Standing {
       result.holdouts.has(team)
         == (records.names(team)
           and not blockers.team_allows(records, records.plan.removal(), team, now))
+    }
+  }
+
+  // **The earliest removal date** is the first day that the rules allow.
+  claim if succeeds {
+    every day: DayNumber {
+      if day >= now {
+        allows(records, records.plan.removal(), today, day)
+          == (result.earliest_removal is :on(first) and first.day_number() <= day)
+      }
     }
   }
 
@@ -100,10 +117,24 @@ pub fn assess(records: Records, today: Date) -> Standing {
     feature: records.plan.feature,
     today,
     permitted: records.plan.stages[furthest],
+    earliest_removal: forecast(stages[stages.size - 1].blockers, today),
     holdouts: teams.filter(team => not blockers.of_team(records, removal, team, today).is_empty()),
     stages,
     teams: teams.map(team => team_standing(records, team, today)),
   }
+}
+
+fn forecast(held_by: [Blocker], today: Date) -> Forecast {
+  claim every day: DayNumber {
+    if day >= today.day_number() {
+      lapse_within(held_by, day - today.day_number())
+        == (result is :on(first) and first.day_number() <= day)
+    }
+  }
+
+  wait = held_by.map(blocker => blocker.days_left).max() else 0
+  date = today.plus_days(wait) else return :past_calendar
+  if held_by.any(blocker => blocker.reason.needs_action()) { :if_settled(date) } else { :on(date) }
 }
 
 fn team_standing(records: Records, team: Team, today: Date) -> TeamStanding {

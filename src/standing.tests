@@ -1,4 +1,4 @@
-import ./events { Events, Extension, Notice }
+import ./events { Events, Extension, Notice, Objection }
 import ./helpers { ads_records, day }
 
 fn stage_on(records: Records, today: Int) -> Text {
@@ -51,4 +51,31 @@ test "a team that returns takes removal away again, and keeps its clock" {
 
 test "an entry that's dated after today is refused" {
   expect assess(ads_records("x........x"), day(8)) fails FutureEntry { date: day(9) }
+}
+
+fn removal_seen_from(records: Records, today: Int) -> Forecast {
+  assess(records, day(today)).earliest_removal
+}
+
+test "the earliest removal waits for the notice, the last call and the last gap" {
+  expect removal_seen_from(ads_records("x.."), 3) == :on(day(8))
+  expect removal_seen_from(ads_records("x.......x."), 10) == :on(day(12))
+  expect removal_seen_from(ads_records("x........?"), 10) == :on(day(13))
+  expect removal_seen_from(ads_records("x........."), 10) == :on(day(10))
+}
+
+test "the date is conditional while somebody has to act" {
+  var records = ads_records("x.........")
+  records.events.objections.push(Objection { team: "ads", raised: day(1), reason: "too slow" })
+  expect removal_seen_from(records, 10) == :if_settled(day(10))
+  records.plan.teams.push("maps")
+  expect removal_seen_from(records, 10) == :if_settled(day(18))
+}
+
+test "an extension to the calendar's last day leaves no date" {
+  var records = ads_records("x.........")
+  records.events.extensions.push(Extension { team: "ads", granted: day(1), through: day(30) })
+  expect removal_seen_from(records, 10) == :on(day(31))
+  records.events.extensions[0].through = Date.of(9999, 12, 31) else panic("that's a date")
+  expect removal_seen_from(records, 10) == :past_calendar
 }
