@@ -1,0 +1,43 @@
+import ./helpers { day, log_of }
+
+fn complaint(rows: Str) -> Text {
+  _ = parse("date,team,calls\n{rows}") catch e { return "{e}" }
+  "accepted"
+}
+
+test "a row with no calls covers its day, and adds no team" {
+  source = "date,team,calls\n2027-01-01,ads,3\n2027-01-02,,0\n2027-01-04,maps,0\n"
+  expect parse(source) == log_of("ads", "x.?.")
+}
+
+test "a row with no calls doesn't cancel one that has them" {
+  expect parse("date,team,calls\n2027-01-01,ads,3\n2027-01-01,ads,0").last_call("ads") == day(0)
+}
+
+test "columns go by name, and others are ignored" {
+  expect parse("calls, region, date, team\r\n\r\n1, eu, 2027-01-01, ads\r\n") == log_of("ads", "x")
+}
+
+test "a row that can't be trusted is refused, with its line" {
+  row = each(
+    "2027-01-01,,5",
+    "2027-01-01,ads,",
+    "2027-01-01,ads,-1",
+    "2027-01-01,ads,99999999999999999999",
+    "2027-02-30,ads,1",
+    "2027-01-01,ads",
+    "2027-01-01,\"ads,1\n2027-01-02,ads,1",
+  )
+  expect complaint("2027-01-01,ads,1\n{row}\n").contains("line 3")
+}
+
+test "a log without one of its columns is refused" {
+  expect parse(
+    each("date,team\n2027-01-01,ads", "date,calls\n2027-01-01,0")
+  ) fails csv.RecordError { .. }
+}
+
+test "a log without its header is refused, and an empty one covers no day" {
+  expect parse("2027-01-01,ads,1") fails csv.RecordError { .. }
+  expect parse(each("", "date,team,calls")) == UsageLog.new()
+}
