@@ -1,0 +1,103 @@
+// Writes a standing as text for people to read.
+import printf
+import time { Date }
+import unicode
+import ./blockers { Blocker }
+import ./standing { Forecast, StageStanding, Standing, TeamStanding }
+
+pub fn text(standing: Standing) -> Text {
+  var sections: List<Text> = [summary(standing)]
+
+  // Each stage asks at least what the earlier ones do, so removal's blockers are the whole list.
+  held = standing.stages.filter(one => not one.blockers.is_empty())
+  for at, one in held {
+    if at == 0 or at == held.size - 1 { sections.push(blocker_list(one, standing.today)) }
+  }
+
+  if not standing.teams.is_empty() { sections.push(team_table(standing.teams)) }
+  if standing.teams.any(team => not team.returns.is_empty()) {
+    sections.push(return_list(standing.teams))
+  }
+
+  sections.join("\n")
+}
+
+fn summary(standing: Standing) -> Text {
+  reached = standing.stages.count(one => one.blockers.is_empty())
+  holdouts = if standing.holdouts.is_empty() { "no team" } else { standing.holdouts.join(", ") }
+  columns([
+    ["Feature:", standing.feature],
+    ["Today:", "{standing.today}"],
+    ["Permitted stage:", "{standing.permitted.name} ({reached} of {standing.stages.size})"],
+    ["Earliest removal:", describe_forecast(standing.earliest_removal, standing.today)],
+    ["Held open by:", holdouts],
+  ])
+}
+
+fn describe_forecast(forecast: Forecast, today: Date) -> Text {
+  match forecast {
+    :on(date) if date == today => "today"
+    :on(date) => "{date}, if there are no more calls or gaps in the log"
+    :if_settled(date) => "no date yet ({date} if all that needs action is settled today)"
+    :past_calendar => "no date before the year 10000"
+  }
+}
+
+fn blocker_list(held: StageStanding, today: Date) -> Text {
+  rows = held.blockers.map(blocker => blocker_row(blocker, today))
+  "Blocking {printf.replace_control_chars(held.stage.name)}:\n{columns(rows)}"
+}
+
+fn blocker_row(blocker: Blocker, today: Date) -> List<Text> {
+  wait = if blocker.reason.needs_action() {
+    "needs action"
+  } else {
+    "{days(blocker.days_left)} left"
+  }
+
+  why = match blocker.reason {
+    :not_told => "hasn't been told"
+    :no_replacement => "has no replacement"
+    :notice_running(since) => "notice has run since {since}"
+    :recent_call(last) => "called on {last}"
+    :objection(raised, reason) => "objected on {raised}: {reason}"
+    :extension(through) => "has an extension through {through}"
+    :log_gap(logged_days) => match today.plus_days(-logged_days - 1) {
+      some(missing) => "{missing} is missing"
+      none => "can't go back before the year 0"
+    }
+  }
+
+  ["  {blocker.team else "(usage log)"}", wait, why]
+}
+
+fn team_table(teams: [TeamStanding]) -> Text {
+  var rows: List<List<Text>> = [["Team", "Told", "Replacement", "Clock from", "Last call", "Quiet"]]
+  for one in teams {
+    dates = [one.told, one.replacement, one.clock_start, one.last_call].map(date_or_dash)
+    rows.push([one.team] + dates + [days(one.quiet_days)])
+  }
+
+  columns(rows)
+}
+
+// A team with a monthly job returns again and again, so only its latest return is spelled out.
+fn return_list(teams: [TeamStanding]) -> Text {
+  var rows = List<List<Text>>()
+  for one in teams {
+    latest = one.returns.last() else continue
+    times = if one.returns.size > 1 { " ({one.returns.size} returns in all)" } else { "" }
+    rows.push(["  {one.team}", "on {latest.date}, after {days(latest.quiet_days)}{times}"])
+  }
+
+  "Returned after going quiet:\n{columns(rows)}"
+}
+
+fn date_or_dash(date: Date?) -> Text {
+  if date is some(known) { "{known}" } else { "-" }
+}
+
+fn days(count: Int) -> Text { count.with_noun("day", "days") }
+
+// This also replaces control characters, so that a name or a reason can't forge a line.
+fn columns(rows: [List<Text>]) -> Text { unicode.format_table(rows, []) }
