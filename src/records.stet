@@ -52,5 +52,5 @@ pub spec fn Records.is_settled_by(self, day: Int) -> Bool {
 
 // The records as they stood at the end of a day, without anything that happened later.
 pub fn Records.as_of(self, date: Date) -> Records {
-  Records { plan: @plan, events: @events.as_of(date), usage: @usage.as_of(date) }
+  Records { plan: copy @plan, events: @events.as_of(date), usage: @usage.as_of(date) }
 }
