@@ -204,3 +204,12 @@ fn for_extensions(events: Events, team: Team, today: Date) -> List<Blocker> {
   days_left = time.days_between(today, through) + 1
   if days_left > 0 { [Blocker { team, reason: :extension(through), days_left }] } else { [] }
 }
+
+// No stage is skipped: while one is allowed, so is each one before it.
+pub proof fn stages_come_in_order(records: Records, today: Date, earlier: Size, later: Size) {
+  require earlier < later < records.plan.stages.size
+
+  claim if allows(records, records.plan.stages[later], today, today.day_number()) {
+    allows(records, records.plan.stages[earlier], today, today.day_number())
+  }
+}

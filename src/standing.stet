@@ -54,6 +54,7 @@ pub fn assess(records: Records, today: Date) -> Standing {
     }
   }
 
+  // **The holdouts** are exactly the teams that the rules say hold removal back.
   claim if succeeds {
     every team: Team {
       result.holdouts.has(team)
