@@ -15,3 +15,16 @@
 5. A stage that nothing holds back is permitted, and a team is named as a blocker only if it is one.
 6. The earliest removal date is the first day on which removal would be permitted, if nobody called again.
 7. A team that calls again after going quiet is pointed out.
+
+## Other rules
+- A team is any name in the plan's `teams`, in an event, or on a usage row with calls. Each one has to be told, even if it has only objected or last called years ago.
+- Team names are compared exactly, so `Ads` and `ads` are two teams. A name can't be blank, or begin or end with a space.
+- A clock runs from the team's first notice and its first replacement that hasn't been withdrawn. Reminders and later releases don't restart it.
+- A notice period of N days that starts on the 1st is served on day 1 + N.
+- Today never counts as a quiet day, but a call today ends the run.
+- A team's longest extension decides, and a later, shorter one doesn't cut it short. An extension doesn't move the team's clock.
+- A feature with no teams needs no notice or replacement, but the log still has to cover its quiet days.
+- A gap in the usage log blocks a stage without being blamed on a team.
+- A team's first call isn't a return. A later one is, if there was a long enough run of logged quiet days at any time since its previous call.
+- The permitted stage can go back, as when a team returns or a new one appears. Nothing records whether a trial outage was actually held.
+- A misspelled field in the plan or the events is refused. Extra columns in the usage log are ignored.
