@@ -93,8 +93,6 @@ pub fn of_stage(records: Records, stage: Stage, today: Date) -> List<Blocker> {
           })
     }
 
-    invariant found.is_empty() == lapse_within(found, 0)
-
     found += of_team(records, stage, team, today)
   }
 

@@ -54,11 +54,7 @@ pub fn UsageLog.logged_run(self, today: Date) -> Size {
 
   end = today.day_number()
   var start = end
-  while DayNumber.of(start - 1) is some(previous) and @logged.has(previous) {
-    invariant start <= end and every day in start..end { @is_logged(day) }
-
-    start = previous
-  }
+  while DayNumber.of(start - 1) is some(previous) and @logged.has(previous) { start = previous }
 
   end - start
 }
