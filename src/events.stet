@@ -80,6 +80,18 @@ pub spec fn is_by(date: Date?, day: Int) -> Bool {
 
 fn earliest(dates: [Date]) -> Date? { dates.min() }
 
+// Whether every event had happened by the day with this number. An extension may still run past it.
+pub spec fn Events.ends_by(self, day: Int) -> Bool {
+  every notice in @notices { notice.sent.day_number() <= day }
+    and every one in @replacements {
+      one.released.day_number() <= day and (one.withdrawn is none or is_by(one.withdrawn, day))
+    }
+    and every one in @objections {
+      one.raised.day_number() <= day and (one.resolved is none or is_by(one.resolved, day))
+    }
+    and every extension in @extensions { extension.granted.day_number() <= day }
+}
+
 // The events as they stood at the end of a day.
 pub fn Events.as_of(self, date: Date) -> Events {
   Events {

@@ -31,9 +31,7 @@ pub fn Records.teams(self) -> List<Team> {
 
 // The date of the last thing that's logged as having happened. An extension's end isn't one.
 pub fn Records.latest_entry(self) -> Date? {
-  claim every day: Int {
-    if result is none or is_by(result, day) { @is_settled_by(day) }
-  }
+  claim every day: Int { @ends_by(day) == (result is none or is_by(result, day)) }
 
   dates = @events.notices.map(notice => notice.sent)
     + @events.replacements.map(replacement => replacement.withdrawn else replacement.released)
@@ -43,12 +41,8 @@ pub fn Records.latest_entry(self) -> Date? {
   dates.max()
 }
 
-// Whether every resolution that's on record had happened by the day with this number.
-pub spec fn Records.is_settled_by(self, day: Int) -> Bool {
-  every objection in @events.objections {
-    objection.resolved is none or is_by(objection.resolved, day)
-  }
-}
+// Whether all that's on record had happened by the day with this number.
+pub spec fn Records.ends_by(self, day: Int) -> Bool { @events.ends_by(day) and @usage.ends_by(day) }
 
 // The records as they stood at the end of a day, without anything that happened later.
 pub fn Records.as_of(self, date: Date) -> Records {

@@ -41,7 +41,12 @@ pub data FutureEntry { date: Date }
 pub fn assess(records: Records, today: Date) -> Standing {
   spec now = today.day_number()
 
-  claim fails == (records.latest_entry() is some(date) and date > today)
+  // **Later entries.** Any entry after today is refused, and nothing else is. The refusal gives the
+  // date of the last one.
+  claim fails == not records.ends_by(now)
+  claim if fails FutureEntry { date } {
+    records.ends_by(date.day_number()) and not records.ends_by(date.day_number() - 1)
+  }
 
   // **The stage permitted** is the last one that the rules allow.
   claim if succeeds {

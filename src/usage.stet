@@ -7,6 +7,10 @@ pub type UsageLog {
   pub readonly logged: Set<DayNumber> = Set(),
   pub readonly calls: Map<Team, Set<DayNumber>> = Map(),
 }
+  // A day with a call is never missing, so a search of `logged` can't overlook a call.
+  claim every _, days in @calls {
+    every day in days { @logged.has(day) }
+  }
 
 pub fn UsageLog.new() -> UsageLog { UsageLog {} }
 
@@ -16,6 +20,13 @@ pub spec fn UsageLog.is_logged(self, day: Int) -> Bool {
 
 pub spec fn UsageLog.called(self, team: Team, day: DayNumber) -> Bool {
   @calls.get(team) is some(days) and days.has(day)
+}
+
+// Whether the log has no day, and no call, after the day with this number.
+pub spec fn UsageLog.ends_by(self, last: Int) -> Bool {
+  every day in @logged { day <= last } and every team: Team {
+    every day: DayNumber { not @called(team, day) or day <= last }
+  }
 }
 
 // Records that the log covers a day, so that a team with no call on it was quiet.
@@ -114,6 +125,10 @@ pub fn UsageLog.as_of(self, date: Date) -> UsageLog {
   last = date.day_number()
   var calls = Map<Team, Set<DayNumber>>()
   for team, days in @calls {
+    invariant every _, done in calls {
+      every day in done { day <= last and @logged.has(day) }
+    }
+
     kept = days.filter(day => day <= last)
     if not kept.is_empty() { calls[team] = kept }
   }
