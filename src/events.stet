@@ -92,8 +92,49 @@ pub spec fn Events.ends_by(self, day: Int) -> Bool {
     and every extension in @extensions { extension.granted.day_number() <= day }
 }
 
+// Whether these are all the events that had begun by the date, and no others, with any later
+// withdrawal or resolution undone.
+pub spec fn Events.is_rewound_from(self, whole: Events, date: Date) -> Bool {
+  every one: Notice {
+    @notices.has(one) == (whole.notices.has(one) and one.sent <= date)
+  }
+    and every one: Extension {
+      @extensions.has(one) == (whole.extensions.has(one) and one.granted <= date)
+    }
+    and every past in @replacements {
+      any one in whole.replacements { one.stood_as(past, date) }
+    }
+    and every one in whole.replacements {
+      one.released > date or any past in @replacements { one.stood_as(past, date) }
+    }
+    and every past in @objections {
+      any one in whole.objections { one.stood_as(past, date) }
+    }
+    and every one in whole.objections {
+      one.raised > date or any past in @objections { one.stood_as(past, date) }
+    }
+}
+
+spec fn Replacement.stood_as(self, past: Replacement, date: Date) -> Bool {
+  @released <= date
+    and past.name == @name
+    and past.team == @team
+    and past.released == @released
+    and past.withdrawn == if is_by(@withdrawn, date.day_number()) { @withdrawn } else { none }
+}
+
+spec fn Objection.stood_as(self, past: Objection, date: Date) -> Bool {
+  @raised <= date
+    and past.team == @team
+    and past.reason == @reason
+    and past.raised == @raised
+    and past.resolved == if is_by(@resolved, date.day_number()) { @resolved } else { none }
+}
+
 // The events as they stood at the end of a day.
 pub fn Events.as_of(self, date: Date) -> Events {
+  claim result.is_rewound_from(self, date)
+
   Events {
     notices: @notices.filter(notice => notice.sent <= date),
     replacements: @replacements

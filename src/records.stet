@@ -46,5 +46,13 @@ pub spec fn Records.ends_by(self, day: Int) -> Bool { @events.ends_by(day) and @
 
 // The records as they stood at the end of a day, without anything that happened later.
 pub fn Records.as_of(self, date: Date) -> Records {
+  // **Rewinding** keeps the plan and all that had happened by then, and adds nothing.
+  claim result.plan == @plan
+  claim result.events.is_rewound_from(@events, date)
+  claim result.usage.is_rewound_from(@usage, date)
+
+  // So `assess` never refuses the result on that day.
+  claim result.ends_by(date.day_number())
+
   Records { plan: copy @plan, events: @events.as_of(date), usage: @usage.as_of(date) }
 }

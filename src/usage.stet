@@ -120,13 +120,35 @@ pub fn UsageLog.returns(self, team: Team, spell: QuietSpell) -> List<Return> {
   found
 }
 
-// The log as it stood at the end of a day. A team whose first call came later isn't in it.
+// Whether this has all of the whole log's days and calls up to the date, and no others. A team
+// whose first call came later isn't in it.
+pub spec fn UsageLog.is_rewound_from(self, whole: UsageLog, date: Date) -> Bool {
+  last = date.day_number()
+  every day: DayNumber { @logged.has(day) == (whole.logged.has(day) and day <= last) }
+    and every team: Team {
+      every day: DayNumber {
+        @called(team, day) == (whole.called(team, day) and day <= last)
+      }
+    }
+    and every _, days in @calls { not days.is_empty() }
+}
+
+// The log as it stood at the end of a day.
 pub fn UsageLog.as_of(self, date: Date) -> UsageLog {
+  claim result.is_rewound_from(self, date)
+
   last = date.day_number()
   var calls = Map<Team, Set<DayNumber>>()
   for team, days in @calls {
     invariant every _, done in calls {
-      every day in done { day <= last and @logged.has(day) }
+      not done.is_empty() and every day in done { day <= last and @logged.has(day) }
+    }
+
+    invariant every other: Team {
+      every day: DayNumber {
+        (calls.get(other) is some(done) and done.has(day))
+          == (not _rest.has(other) and @called(other, day) and day <= last)
+      }
     }
 
     kept = days.filter(day => day <= last)
