@@ -1,4 +1,6 @@
 // The usage log: which days it covers, and on which of them each team called the feature.
+part proofs/usage
+
 import time { Date, DayNumber }
 import ./plan { QuietSpell, Team }
 
@@ -97,11 +99,66 @@ pub fn UsageLog.quiet_run(self, team: Team, today: Date) -> Size {
 // A call from a team that had gone quiet, with its longest quiet run since its previous call.
 pub data Return { date: Date, quiet_days: Size }
 
+// Whether the team called on this day, not for the first time, and had been quiet for this many
+// logged days in a row at some time since its previous call.
+pub spec fn UsageLog.returned_on(self, team: Team, day: DayNumber, spell: Int) -> Bool {
+  @called(team, day) and @called_before(team, day) and @had_gone_quiet(team, day, spell)
+}
+
+spec fn UsageLog.called_before(self, team: Team, end: Int) -> Bool {
+  any day: DayNumber { @called(team, day) and day < end }
+}
+
+spec fn UsageLog.had_gone_quiet(self, team: Team, end: Int, spell: Int) -> Bool {
+  any first in @logged { @went_quiet_on(team, first, end, spell) }
+}
+
+// Whether a whole spell is logged from `first` on, and the team didn't call from then until `end`.
+spec fn UsageLog.went_quiet_on(self, team: Team, first: Int, end: Int, spell: Int) -> Bool {
+  first + spell <= end
+    and every day in first..first + spell { @is_logged(day) }
+    and every day: DayNumber { not @called(team, day) or day < first or day >= end }
+}
+
+// Whether these are exactly the team's returns, oldest first, each with its longest quiet run.
+pub spec fn UsageLog.has_returns(self, team: Team, spell: Int, listed: [Return]) -> Bool {
+  every one in listed { one.quiet_days >= spell and @is_return(team, one) }
+    and every day: DayNumber {
+      not @returned_on(team, day, spell) or any one in listed { one.date.day_number() == day }
+    }
+    and every at in 1..listed.size { listed[at - 1].date < listed[at].date }
+}
+
+spec fn UsageLog.is_return(self, team: Team, one: Return) -> Bool {
+  @returned_on(team, one.date.day_number(), one.quiet_days)
+    and not @returned_on(team, one.date.day_number(), one.quiet_days + 1)
+}
+
 // The team's returns, oldest first. Its first call ever isn't one.
 pub fn UsageLog.returns(self, team: Team, spell: QuietSpell) -> List<Return> {
+  // **Returns.** None is missed, and none is made up.
+  claim @has_returns(team, spell, result)
+
   calls = @calls.get(team) else return []
   var found = List<Return>(), has_called = false, run = 0, longest = 0
-  for day in @logged.keys().sorted() {
+  days = @logged.keys().sorted()
+  for at, day in days {
+    invariant has_called == @called_before(team, first_unread(days, at))
+    invariant @is_run_before(team, first_unread(days, at), run)
+    invariant @is_longest_before(team, first_unread(days, at), longest)
+    invariant every one in found { one.date.day_number() < first_unread(days, at) }
+    invariant every one in found { one.quiet_days >= spell and @is_return(team, one) }
+    invariant every past: DayNumber {
+      past >= first_unread(days, at)
+        or not @returned_on(team, past, spell)
+        or any one in found { one.date.day_number() == past }
+    }
+
+    invariant every i in 1..found.size { found[i - 1].date < found[i].date }
+
+    prove first_unread(days, at) <= day
+    prove every missing in first_unread(days, at)..day { not @is_logged(missing) }
+    proof gap_keeps_longest(self, team, first_unread(days, at), day, longest)
     if calls.has(day) {
       if has_called and longest >= spell {
         found.push(Return { date: Date.from_day_number(day), quiet_days: longest })
@@ -113,10 +170,12 @@ pub fn UsageLog.returns(self, team: Team, spell: QuietSpell) -> List<Return> {
     } else {
       follows_on = DayNumber.of(day - 1) is some(previous) and @logged.has(previous)
       run = if follows_on { run + 1 } else { 1 }
+      proof quiet_day_extends_longest(self, team, day, run, longest)
       longest = max(longest, run)
     }
   }
 
+  prove every day in @logged { day < first_unread(days, days.size) }
   found
 }
 
