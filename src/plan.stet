@@ -41,10 +41,18 @@ pub data Plan {
 
 pub Plan is Json
 
-pub fn Plan.removal(self) -> read Stage { @stages[@stages.size - 1] }
+pub fn Plan.removal(self) -> read Stage {
+  claim result.kind == :removal and @stages.has(result)
+
+  @stages[@stages.size - 1]
+}
 
 // After this many quiet days a team has gone quiet, and its next call is a return.
-pub fn Plan.quiet_spell(self) -> QuietSpell { @gone_quiet_days else @removal().quiet_days }
+pub fn Plan.quiet_spell(self) -> QuietSpell {
+  claim result == if @gone_quiet_days is some(days) { days } else { @removal().quiet_days }
+
+  @gone_quiet_days else @removal().quiet_days
+}
 
 pub fn has_both_ends(stages: [Stage]) -> Bool {
   stages.size >= 2 and every at in 0..stages.size {

@@ -15,10 +15,14 @@ pub spec fn Records.names(self, team: Team) -> Bool {
     or @events.extensions.any(extension => extension.team == team)
 }
 
+// Whether these are in order of name, with none listed twice.
+pub spec fn is_in_name_order(teams: [Team]) -> Bool { teams.strictly_sorted((a, b) => a < b) }
+
 // The consuming teams, in order of name.
 pub fn Records.teams(self) -> List<Team> {
   // No team that's named anywhere is overlooked.
   claim every team: Team { result.has(team) == @names(team) }
+  claim is_in_name_order(result)
 
   named = @plan.teams
     + @usage.calls.keys()

@@ -3,7 +3,7 @@ import time { Date, DayNumber }
 import ./blockers { Blocker, allows, lapse_within }
 import ./events { is_by }
 import ./plan { Name, Stage, Team }
-import ./records { Records }
+import ./records { Records, is_in_name_order }
 import ./usage { Return }
 
 pub data Standing {
@@ -48,6 +48,10 @@ pub fn assess(records: Records, today: Date) -> Standing {
     records.ends_by(date.day_number()) and not records.ends_by(date.day_number() - 1)
   }
 
+  claim if succeeds {
+    result.feature == records.plan.feature and result.today == today
+  }
+
   // **The stage permitted** is the last one that the rules allow.
   claim if succeeds {
     any at in 0..records.plan.stages.size {
@@ -66,6 +70,14 @@ pub fn assess(records: Records, today: Date) -> Standing {
         == (records.names(team)
           and not blockers.team_allows(records, records.plan.removal(), team, now))
     }
+  }
+
+  claim if succeeds { is_in_name_order(result.holdouts) }
+
+  // **The table of teams** has one row for each team, and every row is true.
+  claim if succeeds {
+    result.teams.map(row => row.team) == records.teams()
+      and every row in result.teams { row.is_true_of(records, today) }
   }
 
   // **The earliest removal date** is the first day that the rules allow.
@@ -143,7 +155,22 @@ fn forecast(held_by: [Blocker], today: Date) -> Forecast {
   if held_by.any(blocker => blocker.reason.needs_action()) { :if_settled(date) } else { :on(date) }
 }
 
+// Whether each date is the first on which the logs bear it out, and the calls are as logged.
+pub spec fn TeamStanding.is_true_of(self, records: Records, today: Date) -> Bool {
+  every day: Int {
+    is_by(@told, day) == records.events.was_told_by(@team, day)
+      and is_by(@replacement, day) == records.events.had_replacement_by(@team, day)
+      and is_by(@clock_start, day) == (is_by(@told, day) and is_by(@replacement, day))
+  }
+    and records.usage.is_last_call(@team, @last_call)
+    and (@quiet_days == 0 or records.usage.is_quiet_for(@team, today, @quiet_days))
+    and not records.usage.is_quiet_for(@team, today, @quiet_days + 1)
+    and records.usage.has_returns(@team, records.plan.quiet_spell(), @returns)
+}
+
 fn team_standing(records: Records, team: Team, today: Date) -> TeamStanding {
+  claim result.team == team and result.is_true_of(records, today)
+
   TeamStanding {
     team,
     told: records.events.told_on(team),

@@ -72,24 +72,33 @@ pub fn UsageLog.logged_run(self, today: Date) -> Size {
   end - start
 }
 
-pub fn UsageLog.last_call(self, team: Team) -> Date? {
-  claim if result is some(last) { @called(team, last.day_number()) }
-  claim every day: DayNumber {
-    if @called(team, day) { result is some(last) and day <= last.day_number() }
+pub spec fn UsageLog.is_last_call(self, team: Team, date: Date?) -> Bool {
+  (date is not some(last) or @called(team, last.day_number())) and every day: DayNumber {
+    not @called(team, day) or (date is some(known) and day <= known.day_number())
   }
+}
+
+pub fn UsageLog.last_call(self, team: Team) -> Date? {
+  claim @is_last_call(team, result)
 
   days = try @calls.get(team)
   Date.from_day_number(try days.keys().max())
 }
 
+// Whether this many days up to yesterday are all logged, with no call on them or since.
+pub spec fn UsageLog.is_quiet_for(self, team: Team, today: Date, days: Int) -> Bool {
+  first = today.day_number() - days
+  every day in first..today.day_number() { @is_logged(day) }
+    and every day: DayNumber { not @called(team, day) or day < first }
+}
+
 // How many days in a row the team has been quiet, counting back from yesterday. A call today
 // makes it 0.
 pub fn UsageLog.quiet_run(self, team: Team, today: Date) -> Size {
-  // **Quiet days.** Every day that counts is in the log, and shows no call.
-  claim every day in today.day_number() - result..today.day_number() { @is_logged(day) }
-  claim every day: DayNumber {
-    if result > 0 and @called(team, day) { day < today.day_number() - result }
-  }
+  // **Quiet days.** Every day that counts is in the log and shows no call, and every such day
+  // counts.
+  claim result == 0 or @is_quiet_for(team, today, result)
+  claim not @is_quiet_for(team, today, result + 1)
 
   covered = @logged_run(today)
   last = @last_call(team) else return covered
