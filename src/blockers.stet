@@ -75,12 +75,35 @@ spec fn has_no_gap(usage: UsageLog, first: Int, today: Date) -> Bool {
   every day in first..today.day_number() { usage.is_logged(day) }
 }
 
+// Whether the blocker really holds the stage back today: the records bear out its reason, and its
+// days left are exact. This names the kinds of stage itself, so that it also checks their table.
+pub spec fn Blocker.holds(self, records: Records, stage: Stage, today: Date) -> Bool {
+  match @team {
+    some(team) => records.names(team) and @is_against(team, records, stage, today)
+    none => @is_for_gap(records.usage, stage.quiet_days, today)
+  }
+}
+
+spec fn Blocker.is_against(self, team: Team, records: Records, stage: Stage, today: Date) -> Bool {
+  (stage.kind != :announcement and @is_for_notice(records.events, stage.notice_days, team, today))
+    or (stage.quiet_days > 0 and @is_for_call(records.usage, stage.quiet_days, team, today))
+    or (stage.kind is :trial_outage | :removal and @is_for_objection(records.events, team))
+    or (stage.kind == :removal and @is_for_extension(records.events, team, today))
+}
+
+// Whether it stands today, and its days left run out on the day with this number.
+spec fn Blocker.clears_on(self, day: Int, today: Date) -> Bool {
+  @days_left > 0 and today.day_number() + @days_left == day
+}
+
 // All that holds a stage back today: a gap in the log, and then each team's blockers.
 pub fn of_stage(records: Records, stage: Stage, today: Date) -> List<Blocker> {
   claim result.is_empty() == allows(records, stage, today, today.day_number())
   claim every wait: Size {
     lapse_within(result, wait) == allows(records, stage, today, today.day_number() + wait)
   }
+
+  claim every blocker: Blocker { result.has(blocker) == blocker.holds(records, stage, today) }
 
   var found = for_gaps(records.usage, stage.quiet_days, today)
   teams = records.teams()
@@ -93,10 +116,24 @@ pub fn of_stage(records: Records, stage: Stage, today: Date) -> List<Blocker> {
           })
     }
 
+    invariant every blocker: Blocker {
+      found.has(blocker)
+        == (blocker.holds(records, stage, today)
+          and (blocker.team is not some(done) or teams[..at].has(done)))
+    }
+
     found += of_team(records, stage, team, today)
   }
 
   found
+}
+
+spec fn Blocker.is_for_gap(self, usage: UsageLog, quiet_days: Size, today: Date) -> Bool {
+  :log_gap(logged_days) = @reason else return false
+  first = today.day_number() - logged_days
+  has_no_gap(usage, first, today)
+    and not usage.is_logged(first - 1)
+    and @clears_on(first + quiet_days, today)
 }
 
 // This holds even if there are no teams, since an empty log doesn't show that nobody calls.
@@ -104,6 +141,10 @@ fn for_gaps(usage: UsageLog, quiet_days: Size, today: Date) -> List<Blocker> {
   claim result.is_empty() == has_no_gap(usage, today.day_number() - quiet_days, today)
   claim every wait: Size {
     lapse_within(result, wait) == has_no_gap(usage, today.day_number() + wait - quiet_days, today)
+  }
+
+  claim every blocker: Blocker {
+    result.has(blocker) == (blocker.team is none and blocker.is_for_gap(usage, quiet_days, today))
   }
 
   logged_days = usage.logged_run(today)
@@ -122,6 +163,11 @@ pub fn of_team(records: Records, stage: Stage, team: Team, today: Date) -> List<
   claim every blocker in result { blocker.team == team }
   claim every wait: Size {
     lapse_within(result, wait) == team_allows(records, stage, team, today.day_number() + wait)
+  }
+
+  claim every blocker: Blocker {
+    result.has(blocker)
+      == (blocker.team == team and blocker.is_against(team, records, stage, today))
   }
 
   var found = List<Blocker>()
@@ -145,19 +191,43 @@ spec fn stand_against(found: [Blocker], team: Team) -> Bool {
   }
 }
 
+spec fn Blocker.is_for_notice(self, events: Events, days: Size, team: Team, today: Date) -> Bool {
+  match @reason {
+    :not_told => @days_left == days and every day: Int { not events.was_told_by(team, day) }
+    :no_replacement => @days_left == days
+      and every day: Int { not events.had_replacement_by(team, day) }
+    :notice_running(since) => had_notice(events, team, since.day_number())
+      and not had_notice(events, team, since.day_number() - 1)
+      and @clears_on(since.day_number() + days, today)
+    else => false
+  }
+}
+
 fn for_notice(events: Events, notice_days: Size, team: Team, today: Date) -> List<Blocker> {
   claim stand_against(result, team)
   claim every wait: Size {
     lapse_within(result, wait) == had_notice(events, team, today.day_number() + wait - notice_days)
   }
 
+  claim every blocker: Blocker {
+    result.has(blocker)
+      == (blocker.team == team and blocker.is_for_notice(events, notice_days, team, today))
+  }
+
   var found = List<Blocker>()
   if events.clock_start(team) is some(start) {
+    prove had_notice(events, team, start.day_number())
+    prove every since: Date { since.day_number() != start.day_number() or since == start }
     days_left = notice_days - time.days_between(start, today)
     if days_left > 0 {
       found.push(Blocker { team, reason: :notice_running(start), days_left })
     }
   } else {
+    prove if events.told_on(team) is some(sent) { events.was_told_by(team, sent.day_number()) }
+    prove if events.replacement_on(team) is some(released) {
+      events.had_replacement_by(team, released.day_number())
+    }
+
     if events.told_on(team) is none {
       found.push(Blocker { team, reason: :not_told, days_left: notice_days })
     }
@@ -170,10 +240,21 @@ fn for_notice(events: Events, notice_days: Size, team: Team, today: Date) -> Lis
   found
 }
 
+spec fn Blocker.is_for_call(self, usage: UsageLog, days: Size, team: Team, today: Date) -> Bool {
+  @reason is :recent_call(last)
+    and usage.is_last_call(team, last)
+    and @clears_on(last.day_number() + 1 + days, today)
+}
+
 fn for_calls(usage: UsageLog, quiet_days: Size, team: Team, today: Date) -> List<Blocker> {
   claim stand_against(result, team)
   claim every wait: Size {
     lapse_within(result, wait) == is_quiet_from(usage, team, today.day_number() + wait - quiet_days)
+  }
+
+  claim every blocker: Blocker {
+    result.has(blocker)
+      == (blocker.team == team and blocker.is_for_call(usage, quiet_days, team, today))
   }
 
   last = usage.last_call(team) else return []
@@ -181,13 +262,30 @@ fn for_calls(usage: UsageLog, quiet_days: Size, team: Team, today: Date) -> List
   if days_left > 0 { [Blocker { team, reason: :recent_call(last), days_left }] } else { [] }
 }
 
+spec fn Blocker.is_for_objection(self, events: Events, team: Team) -> Bool {
+  @reason is :objection(raised, reason) and @days_left == 0 and any one in events.objections {
+    one.team == team and one.raised == raised and one.reason == reason and one.resolved is none
+  }
+}
+
 fn for_objections(events: Events, team: Team) -> List<Blocker> {
   claim stand_against(result, team)
   claim every wait: Size { lapse_within(result, wait) == has_no_objection(events, team) }
 
+  claim every blocker: Blocker {
+    result.has(blocker) == (blocker.team == team and blocker.is_for_objection(events, team))
+  }
+
   events.objections
     .filter(one => one.team == team and one.resolved is none)
     .map(one => Blocker { team, reason: :objection(one.raised, one.reason), days_left: 0 })
+}
+
+spec fn Blocker.is_for_extension(self, events: Events, team: Team, today: Date) -> Bool {
+  @reason is :extension(through)
+    and any one in events.extensions { one.team == team and one.through == through }
+    and has_no_extension(events, team, through.day_number() + 1)
+    and @clears_on(through.day_number() + 1, today)
 }
 
 // A later, shorter extension doesn't cut an earlier one short.
@@ -195,6 +293,10 @@ fn for_extensions(events: Events, team: Team, today: Date) -> List<Blocker> {
   claim stand_against(result, team)
   claim every wait: Size {
     lapse_within(result, wait) == has_no_extension(events, team, today.day_number() + wait)
+  }
+
+  claim every blocker: Blocker {
+    result.has(blocker) == (blocker.team == team and blocker.is_for_extension(events, team, today))
   }
 
   ends = events.extensions.filter(one => one.team == team).map(one => one.through)

@@ -63,6 +63,26 @@ pub fn assess(records: Records, today: Date) -> Standing {
     }
   }
 
+  // **The blockers** of each stage in the plan are all that hold it back, and nothing else.
+  claim if succeeds {
+    result.stages.map(one => one.stage) == records.plan.stages and every one in result.stages {
+      every blocker: Blocker {
+        one.blockers.has(blocker) == blocker.holds(records, one.stage, today)
+      }
+    }
+  }
+
+  // The stages with no blockers come first, so counting them gives the permitted stage's number.
+  claim if succeeds {
+    reached = result.stages.count(one => one.blockers.is_empty())
+    reached > 0
+      and result.permitted == result.stages[reached - 1].stage
+      and every at, one in result.stages {
+        one.blockers.is_empty() == (at < reached)
+          and allows(records, one.stage, today, now) == (at < reached)
+      }
+  }
+
   // **The holdouts** are exactly the teams that the rules say hold removal back.
   claim if succeeds {
     every team: Team {
@@ -124,6 +144,14 @@ pub fn assess(records: Records, today: Date) -> Standing {
 
   furthest = stages.find_last_where(one => one.blockers.is_empty())
     else panic("nothing holds an announcement back")
+
+  prove every at in 0..furthest { stages[at].blockers.is_empty() } by {
+    blockers.stages_come_in_order(records, today, at, furthest)
+  }
+
+  prove stages.count(one => one.blockers.is_empty()) == furthest + 1 by {
+    count_join(stages[..furthest + 1], stages[furthest + 1..], one => one.blockers.is_empty())
+  }
 
   // Whoever has an extension or an objection is one of the teams that were asked.
   prove every extension in records.events.extensions { records.names(extension.team) }
