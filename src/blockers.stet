@@ -37,6 +37,11 @@ pub spec fn lapse_within(found: [Blocker], days: Int) -> Bool {
   }
 }
 
+// The same, if every action that they need is taken today.
+pub spec fn clear_within(found: [Blocker], days: Int) -> Bool {
+  every blocker in found { blocker.days_left <= days }
+}
+
 // Whether the team leaves the stage free on the day with this number, if nothing more is logged.
 pub spec fn team_allows(records: Records, stage: Stage, team: Team, day: Int) -> Bool {
   (not stage.kind.needs_notice or had_notice(records.events, team, day - stage.notice_days))
@@ -69,6 +74,26 @@ pub spec fn allows(records: Records, stage: Stage, today: Date, day: Int) -> Boo
   has_no_gap(records.usage, day - stage.quiet_days, today) and every team: Team {
     not records.names(team) or team_allows(records, stage, team, day)
   }
+}
+
+// The same, if today every team is also told and given a replacement, and every objection resolved.
+pub spec fn allows_if_settled(records: Records, stage: Stage, today: Date, day: Int) -> Bool {
+  has_no_gap(records.usage, day - stage.quiet_days, today) and every team: Team {
+    not records.names(team) or settled_team_allows(records, stage, team, today, day)
+  }
+}
+
+spec fn settled_team_allows(
+  records: Records,
+  stage: Stage,
+  team: Team,
+  today: Date,
+  day: Int,
+) -> Bool {
+  start = day - stage.notice_days
+  (today.day_number() <= start or had_notice(records.events, team, start))
+    and (stage.quiet_days == 0 or is_quiet_from(records.usage, team, day - stage.quiet_days))
+    and (stage.kind != :removal or has_no_extension(records.events, team, day))
 }
 
 spec fn has_no_gap(usage: UsageLog, first: Int, today: Date) -> Bool {
@@ -105,6 +130,13 @@ pub fn of_stage(records: Records, stage: Stage, today: Date) -> List<Blocker> {
 
   claim every blocker: Blocker { result.has(blocker) == blocker.holds(records, stage, today) }
 
+  claim if records.events.ends_by(today.day_number()) {
+    every wait: Size {
+      clear_within(result, wait)
+        == allows_if_settled(records, stage, today, today.day_number() + wait)
+    }
+  }
+
   var found = for_gaps(records.usage, stage.quiet_days, today)
   teams = records.teams()
   for at, team in teams {
@@ -120,6 +152,16 @@ pub fn of_stage(records: Records, stage: Stage, today: Date) -> List<Blocker> {
       found.has(blocker)
         == (blocker.holds(records, stage, today)
           and (blocker.team is not some(done) or teams[..at].has(done)))
+    }
+
+    invariant if records.events.ends_by(today.day_number()) {
+      every wait: Size {
+        clear_within(found, wait)
+          == (has_no_gap(records.usage, today.day_number() + wait - stage.quiet_days, today)
+            and every done in teams[..at] {
+              settled_team_allows(records, stage, done, today, today.day_number() + wait)
+            })
+      }
     }
 
     found += of_team(records, stage, team, today)
@@ -168,6 +210,13 @@ pub fn of_team(records: Records, stage: Stage, team: Team, today: Date) -> List<
   claim every blocker: Blocker {
     result.has(blocker)
       == (blocker.team == team and blocker.is_against(team, records, stage, today))
+  }
+
+  claim if records.events.ends_by(today.day_number()) {
+    every wait: Size {
+      clear_within(result, wait)
+        == settled_team_allows(records, stage, team, today, today.day_number() + wait)
+    }
   }
 
   var found = List<Blocker>()

@@ -1,6 +1,6 @@
 // The library's entry point: `assess` folds a feature's records into its standing on one day.
 import time { Date, DayNumber }
-import ./blockers { Blocker, allows, lapse_within }
+import ./blockers { Blocker, allows, allows_if_settled, clear_within, lapse_within }
 import ./events { is_by }
 import ./plan { Name, Stage, Team }
 import ./records { Records, is_in_name_order }
@@ -21,6 +21,14 @@ pub type Forecast =
   | on(Date)          // Waiting is enough.
   | if_settled(Date)  // Only if all that needs action, such as an objection, is settled today.
   | past_calendar     // After 9999-12-31, as with an extension that's meant to last forever.
+
+// Whether it has a date, of either kind, that's no later than the day with this number.
+pub spec fn Forecast.is_by(self, day: Int) -> Bool {
+  match self {
+    :on(date) | :if_settled(date) => date.day_number() <= day
+    :past_calendar => false
+  }
+}
 
 pub data StageStanding { stage: Stage, blockers: List<Blocker> }
 
@@ -110,6 +118,15 @@ pub fn assess(records: Records, today: Date) -> Standing {
     }
   }
 
+  // **The conditional date** is the first day that they'd allow if all were settled today. No date
+  // is in the past.
+  claim if succeeds {
+    every day: DayNumber {
+      result.earliest_removal.is_by(day)
+        == (day >= now and allows_if_settled(records, records.plan.removal(), today, day))
+    }
+  }
+
   // The harms that must never happen, stated on the logs themselves.
   claim if succeeds and result.permitted.kind == :removal {
     every extension in records.events.extensions { extension.through < today }
@@ -176,6 +193,11 @@ fn forecast(held_by: [Blocker], today: Date) -> Forecast {
       lapse_within(held_by, day - today.day_number())
         == (result is :on(first) and first.day_number() <= day)
     }
+  }
+
+  claim every day: DayNumber {
+    result.is_by(day)
+      == (day >= today.day_number() and clear_within(held_by, day - today.day_number()))
   }
 
   wait = held_by.map(blocker => blocker.days_left).max() else 0
