@@ -49,6 +49,8 @@ pub data FutureEntry { date: Date }
 pub fn assess(records: Records, today: Date) -> Standing {
   spec now = today.day_number()
 
+  claim never panics
+
   // **Later entries.** Any entry after today is refused, and nothing else is. The refusal gives the
   // date of the last one.
   claim fails == not records.ends_by(now)
@@ -152,6 +154,15 @@ pub fn assess(records: Records, today: Date) -> Standing {
     }
   }
 
+  claim if succeeds and result.permitted.kind != :announcement {
+    every team: Team {
+      if records.names(team) {
+        records.events.was_told_by(team, now - result.permitted.notice_days)
+          and records.events.had_replacement_by(team, now - result.permitted.notice_days)
+      }
+    }
+  }
+
   if records.latest_entry() is some(date) and date > today { fail FutureEntry { date } }
 
   stages = records.plan.stages.map(stage => StageStanding {
@@ -159,6 +170,7 @@ pub fn assess(records: Records, today: Date) -> Standing {
     blockers: blockers.of_stage(records, stage, today),
   })
 
+  prove stages[0].blockers.is_empty()
   furthest = stages.find_last_where(one => one.blockers.is_empty())
     else panic("nothing holds an announcement back")
 

@@ -148,6 +148,22 @@ pub fn UsageLog.returns(self, team: Team, spell: QuietSpell) -> List<Return> {
   // **Returns.** None is missed, and none is made up.
   claim @has_returns(team, spell, result)
 
+  // The harm, stated without that rule: a team looked gone on some day, and its next call is
+  // missed.
+  claim every back: DayNumber {
+    every left: DayNumber {
+      if @called(team, left)
+          and @called(team, back)
+          and left + spell < back
+          and every day in left + 1..back { @is_logged(day) and not @called(team, day) } {
+        any one in result { one.date.day_number() == back }
+      }
+    }
+  } by {
+    prove @went_quiet_on(team, left + 1, back, spell) and @is_logged(left + 1)
+    prove @returned_on(team, back, spell)
+  }
+
   calls = @calls.get(team) else return []
   var found = List<Return>(), has_called = false, run = 0, longest = 0
   days = @logged.keys().sorted()
