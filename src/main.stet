@@ -42,6 +42,10 @@ fn read_records(options: Options) -> Records {
 fn bad_file(file: cli.File, problem: Str) -> BadInput { BadInput { message: "{file}: {problem}" } }
 
 fn read_usage(file: cli.File) -> UsageLog {
+  claim if succeeds {
+    usage_csv.matches_rows(result) and usage_csv.Reader.add_line never failed
+  }
+
   var reader = usage_csv.Reader.new()
   io.reader(file.path()).each_line(line => {
     reader.add_line(line) catch e { fail bad_file(file, "{e}") }

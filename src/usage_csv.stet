@@ -1,6 +1,6 @@
 // Reads a usage log from CSV a line at a time, so that a long one needn't fit in memory.
 import csv
-import time { Date }
+import time { Date, DayNumber }
 import ./plan { Team }
 import ./usage { UsageLog }
 
@@ -11,13 +11,56 @@ data Row { date: Date, team: Team?, calls: Size }
 
 Row is csv.Csv
 
-pub unique type Reader { rows: csv.LineReader, log: UsageLog }
+pub unique type Reader { rows: csv.LineReader, pub readonly log: UsageLog }
+
+// Whether one of the rows that have been decoded is for the day with this number.
+spec fn has_row_on(day: Int) -> Bool {
+  any csv.LineReader.decode<Row>(_, _) returned row { row.date.day_number() == day }
+}
+
+// Whether one of them gives the team calls on that day.
+spec fn has_row_with_calls(team: Team, day: DayNumber) -> Bool {
+  any csv.LineReader.decode<Row>(_, _) returned row {
+    row.date.day_number() == day and row.team == team and row.calls != 0
+  }
+}
+
+// Whether the log has the days and the calls of those rows, and no others.
+pub spec fn matches_rows(log: UsageLog) -> Bool {
+  every day: Int { log.is_logged(day) == has_row_on(day) } and every team: Team {
+    every day: DayNumber { log.called(team, day) == has_row_with_calls(team, day) }
+  }
+}
 
 pub fn Reader.new() -> Reader {
+  claim result.log.logged.is_empty() and result.log.calls.is_empty()
+
   Reader { rows: csv.named_line_reader(','), log: UsageLog.new() }
 }
 
 pub fn Reader.add_line(edit self, line: [u8]) {
+  // **Reading.** The log gains a row's day and any calls on it, and nothing else changes.
+  claim if succeeds {
+    every day: Int {
+      @log.is_logged(day) == ((old @log).is_logged(day) or has_row_on(day))
+    }
+  }
+
+  claim if succeeds {
+    every team: Team {
+      every day: DayNumber {
+        @log.called(team, day) == ((old @log).called(team, day) or has_row_with_calls(team, day))
+      }
+    }
+  }
+
+  // No row is skipped: it's either decoded or refused.
+  claim if succeeds {
+    after csv.LineReader.add_line(_, _) returned outcome {
+      outcome is :need_input or csv.LineReader.decode<Row> returned _
+    }
+  }
+
   match @rows.add_line(line) {
     :row => {
       row = @rows.decode<Row>(csv.RecordOptions { trim_cells: true })
@@ -34,6 +77,8 @@ pub fn Reader.add_line(edit self, line: [u8]) {
 
 // Fails if the input ended inside quotes, which would have swallowed the rows after them.
 pub fn Reader.finish(take self) -> UsageLog {
+  claim if succeeds { identical(result, old @log) }
+
   if @rows.end() is :invalid(kind) { fail @error(kind) }
   take @log
 }
@@ -53,7 +98,14 @@ fn Reader.error(self, kind: csv.ErrorKind) -> csv.ParseError {
 }
 
 pub fn parse(source: Str) -> UsageLog {
+  claim if succeeds { matches_rows(result) and Reader.add_line never failed }
+
   var reader = Reader.new()
-  for line in source.lines() { reader.add_line(line) }
+  for line in source.lines() {
+    invariant matches_rows(reader.log)
+
+    reader.add_line(line)
+  }
+
   reader.finish()
 }
