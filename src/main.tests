@@ -1,5 +1,7 @@
 // These tests run the real main on a simulated machine.
 import server/scenarios { CommandResult, run_command, write_file }
+import ./helpers { day }
+import ./usage_samples { Sample }
 
 const plan_file: [u8] = embed "../example/plan.json"
 const events_file: [u8] = embed "../example/events.json"
@@ -56,6 +58,20 @@ test "a file that's missing or wrong is named" with scenarios {
     write_file("usage", "date,team,calls\n2027-01-01,,5\n")
     expect run_command(files) == refusal("usage: calls need a team, on line 2")
     expect run_command("{files} --today 2027-02-30").exit_code == 2
+  })
+}
+
+test "the command reads every line that the library does" (sample: Sample) with scenarios {
+  known = Records {
+    plan: plan.parse(plan_file),
+    events: events.parse(events_file),
+    usage: usage_csv.parse(sample.source()),
+  }
+
+  with_example(() => {
+    write_file("usage", sample.source())
+    expect run_command("{files} --today {day(6)}")
+      == CommandResult { stdout: report.text(standing.assess(known, day(6))) }
   })
 }
 

@@ -1,4 +1,5 @@
 import ./helpers { day, log_of }
+import ./usage_samples { Sample }
 
 fn complaint(rows: Str) -> Text {
   _ = parse("date,team,calls\n{rows}") catch e { return "{e}" }
@@ -40,4 +41,28 @@ test "a log without one of its columns is refused" {
 test "a log without its header is refused, and an empty one covers no day" {
   expect parse("2027-01-01,ads,1") fails csv.RecordError { .. }
   expect parse(each("", "date,team,calls")) == UsageLog.new()
+}
+
+test "every row with calls reaches the log, and no day without a row does" (sample: Sample) {
+  var calls = Map<Team, Set<DayNumber>>()
+  for row in sample.rows {
+    if row.count.has_calls and row.caller is some(caller) {
+      calls.get_or_insert(caller.team, Set()).add(day(row.on).day_number())
+    }
+  }
+
+  log = parse(sample.source())
+  expect log.calls == calls
+  expect log.logged == Set.of(sample.rows.map(row => day(row.on).day_number()))
+}
+
+test "a bad row is refused wherever it is" (sample: Sample, position: u8, is_short: Bool) {
+  var lines = sample.lines()
+  at = 1 + Int(position) % lines.size
+  lines.insert(at, if is_short { "2027-01-01" } else { sample.line(["2027-01-01", "", "5", "7"]) })
+  if is_short {
+    expect parse(lines.join("\n")) fails csv.ParseError { line: at + 1, kind: :wrong_cell_count }
+  } else {
+    expect parse(lines.join("\n")) fails csv.RecordError { line: at + 1, .. }
+  }
 }
