@@ -7,9 +7,13 @@ import ./usage { UsageLog }
 // A row with no calls says only that the log covers its day, so it needs no team. Calls without one
 // are refused, since they'd hold nobody's clock.
 data Row { date: Date, team: Team?, calls: Size }
-  where calls == 0 or team is not none, "calls need a team"
+  where calls == 0 or team is not none, "calls need a team",
+    not spans_lines(team), "a team can't span lines, so look for a stray quote"
 
 Row is csv.Csv
+
+// Two stray quotes make one cell of all the rows between them, whose calls would be lost.
+fn spans_lines(team: Team?) -> Bool { team is some(name) and name.has('\n') }
 
 pub unique type Reader { rows: csv.LineReader, pub readonly log: UsageLog }
 

@@ -66,3 +66,12 @@ test "a bad row is refused wherever it is" (sample: Sample, position: u8, is_sho
     expect parse(lines.join("\n")) fails csv.RecordError { line: at + 1, .. }
   }
 }
+
+test "two stray quotes in the team column can't swallow the calls between them" {
+  rows = "2027-01-01,\"ads,0\n2027-01-01,maps,9\n2027-01-01,mail\",{each(0, 1)}\n"
+  expect complaint(rows) == "a team can't span lines, so look for a stray quote, on line 2"
+}
+
+test "a column that's ignored may span lines" {
+  expect parse("date,team,calls,note\n2027-01-01,ads,1,\"a\nb\"\n") == log_of("ads", "x")
+}
