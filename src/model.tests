@@ -350,3 +350,9 @@ test "the standing matches the model, in every situation" {
 test "the standing matches the model, for any seed" (seed: u64) {
   _ = checked_standing(random_world(seed))
 }
+
+// A varied standing, for the report's tests.
+pub fn random_standing(seed: u64) -> Standing {
+  world = random_world(seed)
+  assess(world.records().as_of(day(world.today)), day(world.today))
+}

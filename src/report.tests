@@ -1,5 +1,6 @@
-import ./events { Extension, Objection }
+import ./events { Events, Extension, Objection }
 import ./helpers { ads_records, day }
+import ./model { random_standing }
 import ./records { Records }
 import ./standing { assess }
 
@@ -65,4 +66,56 @@ test "an objection's reason can't forge a line" {
   var records = ads_records("x")
   records.events.objections = [Objection { team: "ads", raised: day(0), reason: "a\nFeature: b" }]
   expect report_on(records, 1).lines().count(line => line.starts_with("Feature:")) == 1
+}
+
+test "both ends of the calendar are put into words" {
+  var records = Records { ..ads_records(""), events: Events {} }
+  first = Date.of(0, 1, 1) else panic("that's a date")
+  expect text(assess(records, first)).contains("3 days left  can't go back before the year 0\n")
+
+  last = Date.of(9999, 12, 31) else panic("that's a date")
+  records.events.extensions = [Extension { team: "ads", granted: day(0), through: last }]
+  expect report_on(records, 0).contains("Earliest removal:  no date before the year 10000\n")
+}
+
+// The lines under a heading, with one space between words.
+fn section(printed: Str, heading: Str) -> List<Text> {
+  found = printed.split_text("\n\n").first_where(one => one.starts_with(heading)) else return []
+  found.lines()[1..].map(line => line.words().list().join(" "))
+}
+
+test "the report points out every team that returned, and no other" (seed: u64) {
+  found = random_standing(seed)
+  returned = found.teams.filter(row => not row.returns.is_empty())
+  lines = section(text(found), "Returned after going quiet:")
+  expect lines.size == returned.size
+  for at, row in returned {
+    latest = row.returns[row.returns.size - 1]
+    expect lines[at].starts_with("{row.team} on {latest.date}, after {latest.quiet_days} day")
+  }
+}
+
+test "the report numbers the stage, and lists the next one's blockers and removal's" (seed: u64) {
+  found = random_standing(seed)
+  printed = text(found)
+  permitted = found.stages.find_where(one => one.stage == found.permitted) else panic("it's listed")
+  expect printed.contains("{found.permitted.name} ({permitted + 1} of {found.stages.size})\n")
+  for at, one in found.stages {
+    lines = section(printed, "Blocking {one.stage.name}:")
+    is_listed = at == permitted + 1 or one.stage.kind == :removal
+    expect lines.size == if is_listed { one.blockers.size } else { 0 }
+    for row, line in lines {
+      expect line.starts_with(one.blockers[row].team else "(usage log)")
+    }
+  }
+}
+
+test "the report has a row for every team" (seed: u64) {
+  found = random_standing(seed)
+  lines = section(text(found), "Team ")
+  expect lines.size == found.teams.size
+  for at, row in found.teams {
+    dates = [row.told, row.replacement, row.clock_start, row.last_call].map(date_or_dash)
+    expect lines[at].starts_with("{row.team} {dates.join(" ")} {row.quiet_days} day")
+  }
 }
