@@ -75,6 +75,29 @@ test "the command reads every line that the library does" (sample: Sample) with 
   })
 }
 
+test "a log that ends inside quotes is refused" with scenarios {
+  with_example(() => {
+    write_file("usage", "date,team,calls\n2027-01-01,\"ads,1\n2027-01-02,ads,1\n")
+    expect run_command(files) == refusal("usage: a quote isn't closed, on line 2")
+  })
+}
+
+test "a failing disk never gives a report on part of the log" with scenarios {
+  // The blank lines put the last call beyond the first read.
+  padded = usage_file.replace("2027-01-05", "\n".repeat(100_000) + "2027-01-05")
+  with_example(() => {
+    write_file("usage", padded)
+    ran = simulate(() => run_command("{files} --today 2027-01-07"))
+    match ran.exit_code {
+      0 => expect ran.stdout == expected_report.utf8_lossy()
+      2 => expect ran.stdout == ""
+      // The output failed, or the command was killed, perhaps partway through the report.
+      3 | 137 => expect expected_report.starts_with(ran.stdout)
+      else => panic("exited with {ran.exit_code}")
+    }
+  })
+}
+
 table Input | contents: [u8] {
   plan      | plan_file
   events    | events_file
