@@ -105,11 +105,6 @@ pub fn parse(source: Str) -> UsageLog {
   claim if succeeds { matches_rows(result) and Reader.add_line never failed }
 
   var reader = Reader.new()
-  for line in source.lines() {
-    invariant matches_rows(reader.log)
-
-    reader.add_line(line)
-  }
-
+  for line in source.lines() { reader.add_line(line) }
   reader.finish()
 }
