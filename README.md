@@ -88,12 +88,27 @@ The `Standing` also has `earliest_removal`, `holdouts`, each stage's blockers, a
 
 ## What's proved, and what's only tested
 
-These are proved of each standing that `assess` returns, for any records:
-- No stage after the announcement is permitted until every team that has called has had that stage's notice, counted from when it had both been told and had a replacement.
+**The standing.** For any records, `assess` doesn't panic. It refuses them exactly when some entry is dated after today, and gives the last such date. These are proved of each standing that it returns:
+- No stage after the announcement is permitted until every team has had that stage's notice, counted from when it had both been told and had a replacement.
 - Removal isn't permitted while any extension is unexpired, and nor is it or a trial outage while an objection is open.
 - Every quiet day that the permitted stage needs is in the usage log. For removal, no team has called on those days or since.
-- The permitted stage is the furthest that the rules allow, and they allow every stage before it.
-- The holdouts are exactly the teams that hold removal back.
-- A firm earliest removal date is the first day on which the rules would allow removal, if nobody called again and the log had no more gaps. If there's such a day, it's given.
+- The permitted stage is the furthest that the rules allow. It and the stages before it have no blockers, and every later one has some.
+- Each stage lists every blocker that holds it back and no other, with the right team, reason and days left.
+- The holdouts are exactly the teams that hold removal back, in order of name.
+- A firm earliest removal date is the first day, from today on, on which the rules would allow removal, if nobody called again and the log had no more gaps. If there's such a day, it's given.
+- Otherwise the conditional date is the first such day if, today, every team were told and given a replacement and every objection were resolved. There's no date only if that would be after the year 9999.
+- Each team is listed once, in order of name, with the right dates for its notice, replacement, clock and last call, and its exact quiet run.
+- Each team's returns are exactly its calls after going quiet, oldest first, each with the longest quiet run since the call before it.
 
-These are only tested: finding returns, the conditional date that's given while something needs action, the reason and the days left that each blocker shows, the table of teams, finding entries dated after today, rewinding, reading the files and writing the report. The stage, the quiet runs and both kinds of date are also compared with a day-by-day model, and a script runs the command on 500 teams with three years of usage. The shape of a plan, and the order of an event's dates, are checked at run time as they're made or read.
+**Rewinding** is proved to keep the plan and every entry up to its day, to drop later entries, to undo later withdrawals and resolutions, and to add nothing. `assess` never refuses the result on that day.
+
+**Reading the usage log** is proved from the point where Stet's CSV library hands over a row, both for `usage_csv.parse` and for the command. Each row is recorded or else the log is refused. The log covers exactly the days that have a row, and has a team's call exactly where a row gives it calls.
+
+**These are only tested:**
+- That every line of the usage log is read and split into the right cells. Generated logs vary the column order, quoting, padding and line endings, and a simulation fails the disk during a read.
+- Reading the plan and the events, the command's options, and the order of a stage's blockers.
+- The report's text, including its "3 of 5" and its list of the teams that returned.
+
+The standing is also compared with a day-by-day model on 4,000 random plans and histories, with and without rewinding, and a script runs the command on 500 teams with three years of usage.
+
+**These are checked at run time,** as the values are made or read: the shape of a plan, the form of a name, the order of an event's dates, and that a usage row with calls has a team.

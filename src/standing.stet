@@ -154,6 +154,7 @@ pub fn assess(records: Records, today: Date) -> Standing {
     }
   }
 
+  // A team that has never called is owed its notice too.
   claim if succeeds and result.permitted.kind != :announcement {
     every team: Team {
       if records.names(team) {

@@ -148,8 +148,7 @@ pub fn UsageLog.returns(self, team: Team, spell: QuietSpell) -> List<Return> {
   // **Returns.** None is missed, and none is made up.
   claim @has_returns(team, spell, result)
 
-  // The harm, stated without that rule: a team looked gone on some day, and its next call is
-  // missed.
+  // The harm, stated without that rule: a team that looked gone comes back unnoticed.
   claim every back: DayNumber {
     every left: DayNumber {
       if @called(team, left)
