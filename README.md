@@ -105,7 +105,7 @@ The `Standing` also has `earliest_removal`, `holdouts`, each stage's blockers, a
 **Reading the usage log** is proved from the point where Stet's CSV library hands over a row, both for `usage_csv.parse` and for the command. Each row is recorded or else the log is refused. The log covers exactly the days that have a row, and has a team's call exactly where a row gives it calls.
 
 **These are only tested:**
-- That every line of the usage log is read and split into the right cells. Generated logs vary the column order, quoting, padding and line endings, and a simulation fails the disk during a read.
+- That every line of the usage log is read and split into the right cells, and that a good log is accepted. Generated logs vary the column order, quoting, padding and line endings, and a simulation fails the disk during a read.
 - Reading the plan and the events, the command's options, and the order of a stage's blockers.
 - The report's text, including its "3 of 5" and its list of the teams that returned.
 

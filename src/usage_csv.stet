@@ -58,7 +58,8 @@ pub fn Reader.add_line(edit self, line: [u8]) {
     }
   }
 
-  // No row is skipped: it's either decoded or refused.
+  // Nothing is skipped: the line is parsed, and a row that it ends is either decoded or refused.
+  claim csv.LineReader.add_line(_, line) called
   claim if succeeds {
     after csv.LineReader.add_line(_, _) returned outcome {
       outcome is :need_input or csv.LineReader.decode<Row> returned _
