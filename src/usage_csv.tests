@@ -75,3 +75,8 @@ test "two stray quotes in the team column can't swallow the calls between them" 
 test "a column that's ignored may span lines" {
   expect parse("date,team,calls,note\n2027-01-01,ads,1,\"a\nb\"\n") == log_of("ads", "x")
 }
+
+test "two ditto marks in a column of notes can't swallow the calls between them" {
+  source = "date,team,calls,note\n2027-01-01,ads,0,\"\n2027-01-01,maps,900,\"\n"
+  expect parse(source) fails csv.RecordError { line: 2, .. }
+}
