@@ -1,5 +1,5 @@
 import ./helpers { day, log_of }
-import ./usage_samples { Sample }
+import ./usage_samples { Sample, header }
 
 fn complaint(rows: Str) -> Text {
   _ = parse("date,team,calls\n{rows}") catch e { return "{e}" }
@@ -79,4 +79,30 @@ test "a column that's ignored may span lines" {
 test "two ditto marks in a column of notes can't swallow the calls between them" {
   source = "date,team,calls,note\n2027-01-01,ads,0,\"\n2027-01-01,maps,900,\"\n"
   expect parse(source) fails csv.RecordError { line: 2, .. }
+}
+
+test "a pair of stray quotes is refused, whichever rows and column it's in" (
+  sample: Sample,
+  position: u8,
+  span: u8,
+) {
+  if sample.rows.is_empty() { return }
+  var grid = [header] + sample.rows.map(row => row.cells())
+  opens = Int(position) % sample.rows.size
+  closes = min(opens + 1 + Int(span) % 3, sample.rows.size)
+  column = each(0..4)
+  grid[opens][column].insert(0, `"`)
+  grid[closes][column].add(`"`)
+  expect parse(grid.map(cells => sample.line(cells)).join("\n")) fails _
+}
+
+test "a note that only resembles a row changes nothing" (sample: Sample) {
+  note = each(
+    `"2027-01-01,maps,9,7"`,
+    "\"Moves on:\n2027-01-31\"",
+    "\"ads, mail, maps, and payroll\nmove on 2027-01-31, they say\"",
+  )
+  grid = [header] + sample.rows.map(row => row.cells())
+  lines = grid.map(cells => sample.line(cells[..3] + [note]))
+  expect parse(lines.join("\n")) == parse(sample.source())
 }

@@ -26,12 +26,18 @@ pub data SampleRow { on: SampleDay, caller: Caller?, count: Count, follows_blank
 
 pub data Sample { rows: List<SampleRow>, rotation: Rotation, uses_crlf: Bool, ends_last_line: Bool }
 
+pub const header: List<Text> = ["date", "team", "calls", "region"]
+
+pub fn SampleRow.cells(self) -> List<Text> {
+  ["{day(@on)}", @caller?.cell else "", @count.cell, "7"]
+}
+
 // The header, and then a line for each row.
 pub fn Sample.lines(self) -> List<Text> {
-  var lines: List<Text> = [@line(["date", "team", "calls", "region"])]
+  var lines: List<Text> = [@line(header)]
   for row in @rows {
     if row.follows_blank_line { lines.push("") }
-    lines.push(@line(["{day(row.on)}", row.caller?.cell else "", row.count.cell, "7"]))
+    lines.push(@line(row.cells()))
   }
 
   lines
