@@ -28,4 +28,4 @@
 - A team's first call isn't a return. A later one is, if there was a long enough run of logged quiet days at any time since its previous call.
 - The permitted stage can go back, as when a team returns or a new one appears. Nothing records whether a trial outage was actually held.
 - A misspelled field in the plan or the events is refused. Extra columns in the usage log are ignored.
-- A team's name in the usage log can't span lines, since two stray quotes would otherwise hide the rows between them. A quoted cell in an extra column can.
+- A team's name in the usage log can't span lines, since two stray quotes would otherwise hide the rows between them. A quoted cell in an extra column can, unless it looks like such rows: it has a whole row's commas, and a date that stands alone between commas or line ends.

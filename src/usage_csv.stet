@@ -69,6 +69,7 @@ pub fn Reader.add_line(edit self, line: [u8]) {
   match @rows.add_line(line) {
     :row => {
       row = @rows.decode<Row>(csv.RecordOptions { trim_cells: true })
+      @check_quotes(@rows.row)
       if row.calls > 0 and row.team is some(team) {
         @log.add_call(row.date, team)
       } else {
@@ -96,6 +97,29 @@ fn Reader.check_header(self) {
       fail csv.RecordError { column, line: @rows.line, message: "isn't in the header" }
     }
   }
+
+  @check_quotes(@rows.names)
+}
+
+// Stray quotes in an extra column are valid CSV, but would lose the calls between them.
+fn Reader.check_quotes(self, cells: [Text]) {
+  if cells.any(cell => holds_row(cell, cells.size)) {
+    fail csv.RecordError {
+      column: "",
+      line: @rows.line,
+      message: "a cell runs on into another row, so look for a stray quote",
+    }
+  }
+}
+
+const cell_ends = ascii_set(",\n")
+
+// From a column to the same one on a later line, there's a whole row's commas, and a date that
+// stands alone between them. That tells such a cell from a note of several lines.
+fn holds_row(cell: Str, columns: Size) -> Bool {
+  cell.has('\n')
+    and cell.count(",") >= columns - 1
+    and cell.split_in(cell_ends).any(piece => Date.parse(piece.trim()) is not none)
 }
 
 fn Reader.error(self, kind: csv.ErrorKind) -> csv.ParseError {
