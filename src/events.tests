@@ -63,3 +63,9 @@ test "events are read from JSON, and an impossible or misspelled one is refused"
   replacement = `{"name": "v2", "released": "2027-01-02", "withdrawn": "2027-01-01"}`
   expect complaint(`{"replacements": [` + replacement + "]}").contains("can't be withdrawn before")
 }
+
+test "a withdrawal that's logged as a second entry doesn't leave the first one standing" {
+  released = `{"name": "v2", "released": "2027-01-01"}`
+  withdrawn = `{"name": "v2", "released": "2027-01-01", "withdrawn": "2027-01-05"}`
+  expect complaint(`{"replacements": [` + "{released}, {withdrawn}]}").contains("listed twice")
+}
