@@ -69,3 +69,44 @@ test "a withdrawal that's logged as a second entry doesn't leave the first one s
   withdrawn = `{"name": "v2", "released": "2027-01-01", "withdrawn": "2027-01-05"}`
   expect complaint(`{"replacements": [` + "{released}, {withdrawn}]}").contains("listed twice")
 }
+
+// There are few of each, so that two entries are often for one release.
+type Version = v2 | v3
+type Consumer = ads | maps
+type EarlyDay = Int where 0 <= it < 2
+data Listing { version: Version, out: EarlyDay, only_for: Consumer?, withdrawn: EarlyDay? }
+
+fn Listing.entry(self) -> Replacement {
+  Replacement {
+    name: @version.name,
+    released: day(@out),
+    team: @only_for?.name,
+    withdrawn: @withdrawn.map(on => day(2 + on)),
+  }
+}
+
+fn as_json(one: Replacement) -> Text {
+  var object = json.object().put("name", one.name).put("released", "{one.released}")
+  if one.team is some(team) { object = object.put("team", team) }
+  if one.withdrawn is some(date) { object = object.put("withdrawn", "{date}") }
+  object.finish()
+}
+
+test "replacements are accepted just if each team gets one account of each release" (
+  listings: List<Listing>,
+) {
+  var accounts = Map<(Consumer, Version, Int), Set<Int>>()
+  for one in listings {
+    for who in Consumer.all.filter(who => one.only_for is none or one.only_for == who) {
+      accounts.get_or_insert((who, one.version, one.out), Set()).add(one.withdrawn else -1)
+    }
+  }
+
+  entries = listings.map(one => one.entry())
+  source = `{"replacements": [` + entries.map(one => as_json(one)).join(", ") + "]}"
+  if accounts.all((_, endings) => endings.size == 1) {
+    expect parse(source).replacements == entries
+  } else {
+    expect complaint(source).contains("listed twice")
+  }
+}
