@@ -20,6 +20,7 @@
 - A team is any name in the plan's `teams`, in an event, or on a usage row with calls. Each one has to be told, even if it has only objected or last called years ago.
 - Team names are compared exactly, so `Ads` and `ads` are two teams. A name can't be blank, or begin or end with a space.
 - A clock runs from the team's first notice and its first replacement that hasn't been withdrawn. Reminders and later releases don't restart it.
+- Two replacements with the same name and release date, which some team can use both of, have to agree on `withdrawn`. Entries that differ in name or release date are separate replacements, and withdrawing one leaves the other.
 - A notice period of N days that starts on the 1st is served on day 1 + N.
 - Today never counts as a quiet day, but a call today ends the run.
 - A team's longest extension decides, and a later, shorter one doesn't cut it short. An extension doesn't move the team's clock.

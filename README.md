@@ -58,6 +58,8 @@ The optional `teams` names consumers that the logs may not show. `gone_quiet_day
 | `objections` | `team`, `raised`, `reason` | `resolved` |
 | `extensions` | `team`, `granted`, `through` (its last day) | |
 
+To withdraw a replacement or resolve an objection, add the date to its own entry.
+
 **The usage log** ([example](example/usage.csv)) is CSV with the columns `date`, `team` and `calls`. A day with no row is missing, and breaks every run of quiet days, so log a day without calls as `2027-01-06,,0`. Count the calls that a trial outage turned away too.
 
 NOTES.md has the finer rules, and the questions that the spec leaves open.

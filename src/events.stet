@@ -13,6 +13,19 @@ pub data Replacement {
   withdrawn: Date? = none,
 } where is_in_order(released, withdrawn), "can't be withdrawn before it's released"
 
+// A withdrawal that's logged as a second entry would leave the first one running the clocks.
+pub type Replacements = List<Replacement>
+  where it.all(one => not it.any(other => one.contradicts(other))),
+    "a release is listed twice, and its entries disagree on `withdrawn`"
+
+// Whether they tell some team two different things about one release.
+fn Replacement.contradicts(self, other: Replacement) -> Bool {
+  @withdrawn != other.withdrawn
+    and @name == other.name
+    and @released == other.released
+    and (@team is none or other.team is none or @team == other.team)
+}
+
 pub data Objection { team: Team, raised: Date, reason: Text, resolved: Date? = none }
   where is_in_order(raised, resolved), "can't be resolved before it's raised"
 
@@ -22,7 +35,7 @@ pub data Extension { team: Team, granted: Date, through: Date }
 
 pub data Events {
   notices: List<Notice> = [],
-  replacements: List<Replacement> = [],
+  replacements: Replacements = [],
   objections: List<Objection> = [],
   extensions: List<Extension> = [],
 }

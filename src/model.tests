@@ -179,11 +179,11 @@ fn World.records(self) -> Records {
   for (who, on) in @calls { usage.add_call(day(on), who.name) }
   logs = Events {
     notices: @notices.map(((who, on)) => Notice { team: who.name, sent: day(on) }),
-    replacements: @releases.map(one => Replacement {
-      name: "v2",
-      released: day(one.out),
-      team: one.who?.name,
-      withdrawn: one.withdrawn.map(day),
+    replacements: List.filled_by(@releases.size, at => Replacement {
+      name: "v{at + 2}",
+      released: day(@releases[at].out),
+      team: @releases[at].who?.name,
+      withdrawn: @releases[at].withdrawn.map(day),
     }),
     objections: @disputes.map(one => Objection {
       team: one.who.name,
