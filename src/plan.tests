@@ -62,3 +62,11 @@ test "a team has gone quiet after removal's run, unless the plan says otherwise"
   expect parse(source.replace(`"stages"`, `"gone_quiet_days": 5, "stages"`)).quiet_spell() == 5
   expect complaint(source.replace(`"stages"`, `"gone_quiet_days": 0, "stages"`)).contains("least 1")
 }
+
+test "a name can't be padded with, or made of, a space from outside ASCII" {
+  space = each("\u{a0}", "\u{2003}", "\u{3000}")
+  with_team = source_with([announcement, removal]).replace(`"stages"`, `"teams": ["?"], "stages"`)
+  name = each("ads{space}", "{space}ads", "{space}")
+  expect complaint(with_team.replace("?", name)).contains("can't be blank")
+  expect parse(with_team.replace("?", "ads{space}eu")).teams == ["ads{space}eu"]
+}
