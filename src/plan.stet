@@ -1,11 +1,12 @@
 // What a feature's owners decide: the stages of its retirement, and what each one waits for.
 import json { Json }
+import unicode
 
 // Names are compared exactly, so a stray space would silently make a second team.
 pub type Name = Text where is_name(it), "can't be blank, or begin or end with a space"
 pub type Team = Name
 
-pub fn is_name(text: Str) -> Bool { not text.is_empty() and text.trim().size == text.size }
+pub fn is_name(text: Str) -> Bool { not text.is_empty() and unicode.trim(text).size == text.size }
 
 // The kinds of stage, in the order in which they have to come.
 pub table Kind | needs_notice: Bool | heeds_objections: Bool | heeds_extensions: Bool {
