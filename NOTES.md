@@ -5,7 +5,9 @@
 2. **Does an extension hold off trial outages too?** The spec names only removal, so here it doesn't. A team that can't bear an outage has to object.
 3. **What does an objection do?** The spec doesn't say. Here it holds off trial outages and removal until it's resolved, and never lapses.
 4. **When has a team gone quiet, and does its return restart its notice?** Here it has gone quiet after as many quiet days as removal needs, unless the plan gives another number. A return restarts its quiet run and not its notice.
-5. **Is a day missing for a team that has no row on it?** Here it isn't, so long as the day has some row. A day that was only partly exported therefore looks complete.
+5. **Is a day missing for a team that has no row on it?** Here it isn't, so long as the day has some row. A day that was only partly exported therefore looks complete, and can permit removal.
+6. **Should a trial outage wait for a usable usage log?** Here it does only if its stage has `quiet_days`. Otherwise an empty or stale log, as a failed export leaves, permits it, and a team that only the lost rows name is never asked about. The alternative is to refuse an empty file, or to require yesterday's log for every outage.
+7. **Is a known team's first logged call a return?** Here it isn't, however many quiet days came before it. So if the log keeps only recent months, a team whose earlier calls have dropped out isn't listed as returned. Its call still holds removal back.
 
 ## Rules that must always hold
 1. My team's notice period doesn't start until we've been told and there's a replacement that we can use, and no stage comes before we've had all its notice.

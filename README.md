@@ -66,7 +66,7 @@ NOTES.md has the finer rules, and the questions that the spec leaves open.
 
 ## The library
 
-The modules in src/, apart from main.stet, do no input or output. Build a `Records` from values or with the parsers, and pass it to `standing.assess`:
+The modules in src/, apart from main.stet, do no input or output. They aren't a package that `stet add` can install, so put your caller beside them. Build a `Records` from values or with the parsers, and pass it to `standing.assess`:
 
 ```stet
 import time
@@ -90,6 +90,8 @@ The `Standing` also has `earliest_removal`, `holdouts`, each stage's blockers, a
 
 ## What's proved, and what's only tested
 
+The proofs are about the records as they're given. "Every team" means each one that the records name, and a day with any row counts as fully logged. So a team or a call that an export left out isn't protected.
+
 **The standing.** For any records, `assess` doesn't panic. It refuses them exactly when some entry is dated after today, and gives the last such date. These are proved of each standing that it returns:
 - No stage after the announcement is permitted until every team has had that stage's notice, counted from when it had both been told and had a replacement.
 - Removal isn't permitted while any extension is unexpired, and nor is it or a trial outage while an objection is open.
@@ -100,7 +102,7 @@ The `Standing` also has `earliest_removal`, `holdouts`, each stage's blockers, a
 - A firm earliest removal date is the first day, from today on, on which the rules would allow removal, if nobody called again and the log had no more gaps. If there's such a day, it's given.
 - Otherwise the conditional date is the first such day if, today, every team were told and given a replacement and every objection were resolved. There's no date only if that would be after the year 9999.
 - Each team is listed once, in order of name, with the right dates for its notice, replacement, clock and last call, and its exact quiet run.
-- Each team's returns are exactly its calls after going quiet, oldest first, each with the longest quiet run since the call before it.
+- Each team's returns are exactly its calls after going quiet, oldest first, each with the longest quiet run since the call before it. Its first call in the log is never one.
 
 **Rewinding** is proved to keep the plan and every entry up to its day, to drop later entries, to undo later withdrawals and resolutions, and to add nothing. `assess` never refuses the result on that day.
 
@@ -108,9 +110,11 @@ The `Standing` also has `earliest_removal`, `holdouts`, each stage's blockers, a
 
 **These are only tested:**
 - That every line of the usage log is read and split into the right cells, and that a good log is accepted. Generated logs vary the column order, quoting, padding and line endings, and a simulation fails the disk during a read.
-- Reading the plan and the events, the command's options, and the order of a stage's blockers.
+- That stray quotes can't hide a row inside another row's cell.
+- Reading the plan and the events, the command's options, and that the command passes what it read to `assess`.
+- The order of a stage's blockers.
 - The report's text, including its "3 of 5" and its list of the teams that returned.
 
 The standing is also compared with a day-by-day model on 4,000 random plans and histories, with and without rewinding, and a script runs the command on 500 teams with three years of usage.
 
-**These are checked at run time,** as the values are made or read: the shape of a plan, the form of a name, the order of an event's dates, and that a usage row with calls has a team.
+**These are checked at run time,** as the values are made or read: the shape of a plan, the form of a name, the order of an event's dates, that two entries for one release agree on its withdrawal, and that a usage row with calls has a team.
