@@ -230,6 +230,10 @@ pub fn of_team(records: Records, stage: Stage, team: Team, today: Date) -> List<
 
   if stage.kind.heeds_objections { found += for_objections(records.events, team) }
   if stage.kind.heeds_extensions { found += for_extensions(records.events, team, today) }
+
+  // Each blocker still stands, so having none is the same as having no wait.
+  prove found.is_empty() == lapse_within(found, 0)
+  prove lapse_within(found, 0) == team_allows(records, stage, team, today.day_number())
   found
 }
 
