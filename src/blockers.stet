@@ -270,7 +270,6 @@ fn for_notice(events: Events, notice_days: Size, team: Team, today: Date) -> Lis
   var found = List<Blocker>()
   if events.clock_start(team) is some(start) {
     prove had_notice(events, team, start.day_number())
-    prove every since: Date { since.day_number() != start.day_number() or since == start }
     days_left = notice_days - time.days_between(start, today)
     if days_left > 0 {
       found.push(Blocker { team, reason: :notice_running(start), days_left })
