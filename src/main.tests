@@ -9,6 +9,7 @@ const usage_file: [u8] = embed "../example/usage.csv"
 const expected_report: [u8] = embed "../example/report.txt"
 
 const files = "plan events usage"
+const header = "date,team,calls\n"
 
 fn with_example(scene: fn()) {
   scenarios.run(main, autostart: false, () => {
@@ -45,6 +46,89 @@ test "a past day needs --rewind" with scenarios {
 test "without --today, the day is the clock's" with scenarios {
   with_example(() => {
     expect run_command("{files} --rewind").stdout.contains("  {time.date(Clock.now())}\n")
+  })
+}
+
+// The report on the example's plan and events with this log, with one space between words.
+fn report_with(log: [u8], options: Str) -> Text {
+  write_file("usage", log)
+  ran = run_command("{files} {options}")
+  expect ran.exit_code == 0
+  ran.stdout.lines().map(line => line.words().list().join(" ")).join("\n")
+}
+
+test "a failed export of the usage log doesn't permit an outage" with scenarios {
+  log = each("", header, "{header}2026-10-01,ads,3\n", "{header}2027-01-07,,0\n")
+  with_example(() => {
+    expect report_with(log, "--today 2027-01-07").contains("""
+      Permitted stage: warnings (2 of 5)
+      Earliest removal: 2027-02-01, if there are no more calls or gaps in the log
+      Held open by: maps, payroll
+
+      Blocking one-hour outage:
+      (usage log) 1 day left 2027-01-06 is missing
+
+      Blocking removal:
+      """)
+  })
+}
+
+test "a team that only yesterday's row names has to be told" with scenarios {
+  with_example(() => {
+    expect report_with("{header}2027-01-06,billing,5000\n", "--today 2027-01-07")
+      .contains("Permitted stage: announced (1 of 5)\n")
+  })
+}
+
+test "yesterday's row is enough for an outage with no quiet days, even with calls" with scenarios {
+  with_example(() => {
+    printed = report_with("{header}2027-01-06,ads,5000\n", "--today 2027-01-07")
+    expect printed.contains("Permitted stage: one-hour outage (3 of 5)\n")
+    expect printed.contains("""
+      Blocking one-day outage:
+      (usage log) 2 days left 2027-01-05 is missing
+      ads 3 days left called on 2027-01-06
+      payroll 6 days left notice has run since 2026-12-14
+
+      Blocking removal:
+      """)
+  })
+}
+
+test "a log that's a day behind takes the outage away, and blocks removal once" with scenarios {
+  with_example(() => {
+    printed = report_with(usage_file, "--today 2027-01-08")
+    expect printed.contains("Permitted stage: warnings (2 of 5)\n")
+    expect printed.contains("""
+      Blocking one-hour outage:
+      (usage log) 1 day left 2027-01-07 is missing
+
+      Blocking removal:
+      (usage log) 10 days left 2027-01-07 is missing
+      ads 8 days left called on 2027-01-05
+      maps 24 days left has an extension through 2027-01-31
+      payroll 20 days left notice has run since 2026-12-14
+
+      Team
+      """)
+  })
+}
+
+test "a rewound outage needs the day before the one that it's rewound to" with scenarios {
+  with_example(() => {
+    expect report_with(usage_file, "--today 2026-12-30 --rewind").contains("""
+      Blocking one-hour outage:
+      (usage log) 1 day left 2026-12-29 is missing
+      payroll 5 days left notice has run since 2026-12-14
+
+      Blocking removal:
+      """)
+    expect report_with(usage_file, "--today 2026-12-31 --rewind").contains("""
+      Blocking one-hour outage:
+      payroll 4 days left notice has run since 2026-12-14
+
+      Blocking removal:
+      """)
   })
 }
 
