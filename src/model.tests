@@ -106,6 +106,7 @@ fn World.holds_back(self, who: Who, stage: Stage, on: Int) -> Bool {
 }
 
 fn World.has_gap(self, stage: Stage, on: Int) -> Bool {
+  if stage.kind == :trial_outage and not @is_logged(on - 1) { return true }
   run_before(on, past => @is_logged(past)) < stage.quiet_days
 }
 
@@ -302,6 +303,8 @@ type Situation =
   | firm_wait
   | conditional_wait
   | call_holds_early_stage
+  | only_yesterday_holds_outage
+  | in_outage_after_gap
   | removed_after_withdrawal
   | removed_after_resolution
   | no_teams
@@ -321,6 +324,10 @@ fn World.shows(self, situation: Situation, found: Standing) -> Bool {
     :conditional_wait => found.earliest_removal is :if_settled(_)
     :call_holds_early_stage =>
       found.stages[found.stages.size - 2].blockers.any(one => one.reason is :recent_call(_))
+    :only_yesterday_holds_outage => found.stages.any(one => {
+      one.stage.quiet_days == 0 and one.blockers is [only] and only.team is none
+    })
+    :in_outage_after_gap => found.permitted.kind == :trial_outage and not @is_logged(@today - 2)
     :removed_after_withdrawal => is_removed and @releases.any(one => @has_happened(one.withdrawn))
     :removed_after_resolution => is_removed and @disputes.any(one => @has_happened(one.resolved))
     :no_teams => found.teams.is_empty()

@@ -138,6 +138,11 @@ pub fn assess(records: Records, today: Date) -> Standing {
     every objection in records.events.objections { is_by(objection.resolved, now) }
   }
 
+  // Nobody is cut off on the word of a log that doesn't say who called yesterday.
+  claim if succeeds and result.permitted.kind is :trial_outage | :removal {
+    records.usage.is_logged(now - 1)
+  }
+
   claim if succeeds {
     every day in now - result.permitted.quiet_days..now { records.usage.is_logged(day) }
   }
