@@ -6,8 +6,7 @@
 3. **What does an objection do?** The spec doesn't say. Here it holds off trial outages and removal until it's resolved, and never lapses.
 4. **When has a team gone quiet, and does its return restart its notice?** Here it has gone quiet after as many quiet days as removal needs, unless the plan gives another number. A return restarts its quiet run and not its notice.
 5. **Is a day missing for a team that has no row on it?** Here it isn't, so long as the day has some row. A day that was only partly exported therefore looks complete, and can permit removal.
-6. **Should a trial outage wait for a usable usage log?** Here it does only if its stage has `quiet_days`. Otherwise an empty or stale log, as a failed export leaves, permits it, and a team that only the lost rows name is never asked about. The alternative is to refuse an empty file, or to require yesterday's log for every outage.
-7. **Is a known team's first logged call a return?** Here it isn't, however many quiet days came before it. So if the log keeps only recent months, a team whose earlier calls have dropped out isn't listed as returned. Its call still holds removal back.
+6. **Is a known team's first logged call a return?** Here it isn't, however many quiet days came before it. So if the log keeps only recent months, a team whose earlier calls have dropped out isn't listed as returned. Its call still holds removal back.
 
 ## Rules that must always hold
 1. My team's notice period doesn't start until we've been told and there's a replacement that we can use, and no stage comes before we've had all its notice.
@@ -17,6 +16,7 @@
 5. A stage that nothing holds back is permitted, and a team is named as a blocker only if it is one.
 6. The earliest removal date is the first day on which removal would be permitted, if nobody called again.
 7. A team that calls again after going quiet is pointed out.
+8. No trial outage is permitted unless yesterday is in the usage log.
 
 ## Other rules
 - A team is any name in the plan's `teams`, in an event, or on a usage row with calls. Each one has to be told, even if it has only objected or last called years ago.
@@ -26,8 +26,9 @@
 - A notice period of N days that starts on the 1st is served on day 1 + N.
 - Today never counts as a quiet day, but a call today ends the run.
 - A team's longest extension decides, and a later, shorter one doesn't cut it short. An extension doesn't move the team's clock.
-- A feature with no teams needs no notice or replacement, but the log still has to cover its quiet days.
-- A gap in the usage log blocks a stage without being blamed on a team.
+- A feature with no teams needs no notice or replacement, but the log still has to cover its quiet days, and yesterday for a trial outage.
+- A gap in the usage log blocks a stage once, without being blamed on a team.
+- A trial outage with no quiet days needs only yesterday in the log, and asks no team to be quiet. Any row for yesterday will do, with or without calls, and one for today won't. Without one, its gap has 1 day left.
 - A team's first call isn't a return. A later one is, if there was a long enough run of logged quiet days at any time since its previous call.
 - The permitted stage can go back, as when a team returns or a new one appears. Nothing records whether a trial outage was actually held.
 - A misspelled field in the plan or the events is refused. Extra columns in the usage log are ignored.

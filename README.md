@@ -44,7 +44,7 @@ It lists the blockers of the next stage and of removal. Without `--today` it use
 |-|-|
 | `announcement` | nothing |
 | `warning` | every team's notice, and any quiet days |
-| `trial_outage` | those, and every objection to be resolved |
+| `trial_outage` | those, every objection to be resolved, and a row for yesterday in the usage log |
 | `removal` | those, and every extension to expire |
 
 The optional `teams` names consumers that the logs may not show. `gone_quiet_days` is how long a team has to be quiet for its next call to be a return, and defaults to removal's `quiet_days`.
@@ -95,6 +95,7 @@ The proofs are about the records as they're given. "Every team" means each one t
 **The standing.** For any records, `assess` doesn't panic. It refuses them exactly when some entry is dated after today, and gives the last such date. These are proved of each standing that it returns:
 - No stage after the announcement is permitted until every team has had that stage's notice, counted from when it had both been told and had a replacement.
 - Removal isn't permitted while any extension is unexpired, and nor is it or a trial outage while an objection is open.
+- No trial outage or removal is permitted unless yesterday is in the usage log.
 - Every quiet day that the permitted stage needs is in the usage log. For removal, no team has called on those days or since.
 - The permitted stage is the furthest that the rules allow. It and the stages before it have no blockers, and every later one has some.
 - Each stage lists every blocker that holds it back and no other, with the right team, reason and days left.

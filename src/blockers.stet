@@ -71,14 +71,14 @@ spec fn has_no_extension(events: Events, team: Team, day: Int) -> Bool {
 // Whether the stage is free on the day with this number, if nobody calls again and every day from
 // today on gets logged.
 pub spec fn allows(records: Records, stage: Stage, today: Date, day: Int) -> Bool {
-  has_no_gap(records.usage, day - stage.quiet_days, today) and every team: Team {
+  has_no_gap(records.usage, day - stage.log_days(), today) and every team: Team {
     not records.names(team) or team_allows(records, stage, team, day)
   }
 }
 
 // The same, if today every team is also told and given a replacement, and every objection resolved.
 pub spec fn allows_if_settled(records: Records, stage: Stage, today: Date, day: Int) -> Bool {
-  has_no_gap(records.usage, day - stage.quiet_days, today) and every team: Team {
+  has_no_gap(records.usage, day - stage.log_days(), today) and every team: Team {
     not records.names(team) or settled_team_allows(records, stage, team, today, day)
   }
 }
@@ -101,11 +101,13 @@ spec fn has_no_gap(usage: UsageLog, first: Int, today: Date) -> Bool {
 }
 
 // Whether the blocker really holds the stage back today: the records bear out its reason, and its
-// days left are exact. This names the kinds of stage itself, so that it also checks their table.
+// days left are exact. This names the kinds of stage itself, so that it also checks their table
+// and `Stage.log_days`.
 pub spec fn Blocker.holds(self, records: Records, stage: Stage, today: Date) -> Bool {
   match @team {
     some(team) => records.names(team) and @is_against(team, records, stage, today)
-    none => @is_for_gap(records.usage, stage.quiet_days, today)
+    none if stage.quiet_days > 0 => @is_for_gap(records.usage, stage.quiet_days, today)
+    none => stage.kind == :trial_outage and @is_for_gap(records.usage, 1, today)
   }
 }
 
@@ -137,12 +139,12 @@ pub fn of_stage(records: Records, stage: Stage, today: Date) -> List<Blocker> {
     }
   }
 
-  var found = for_gaps(records.usage, stage.quiet_days, today)
+  var found = for_gaps(records.usage, stage.log_days(), today)
   teams = records.teams()
   for at, team in teams {
     invariant every wait: Size {
       lapse_within(found, wait)
-        == (has_no_gap(records.usage, today.day_number() + wait - stage.quiet_days, today)
+        == (has_no_gap(records.usage, today.day_number() + wait - stage.log_days(), today)
           and every done in teams[..at] {
             team_allows(records, stage, done, today.day_number() + wait)
           })
@@ -157,7 +159,7 @@ pub fn of_stage(records: Records, stage: Stage, today: Date) -> List<Blocker> {
     invariant if records.events.ends_by(today.day_number()) {
       every wait: Size {
         clear_within(found, wait)
-          == (has_no_gap(records.usage, today.day_number() + wait - stage.quiet_days, today)
+          == (has_no_gap(records.usage, today.day_number() + wait - stage.log_days(), today)
             and every done in teams[..at] {
               settled_team_allows(records, stage, done, today, today.day_number() + wait)
             })
@@ -170,27 +172,27 @@ pub fn of_stage(records: Records, stage: Stage, today: Date) -> List<Blocker> {
   found
 }
 
-spec fn Blocker.is_for_gap(self, usage: UsageLog, quiet_days: Size, today: Date) -> Bool {
+spec fn Blocker.is_for_gap(self, usage: UsageLog, needed_days: Size, today: Date) -> Bool {
   :log_gap(logged_days) = @reason else return false
   first = today.day_number() - logged_days
   has_no_gap(usage, first, today)
     and not usage.is_logged(first - 1)
-    and @clears_on(first + quiet_days, today)
+    and @clears_on(first + needed_days, today)
 }
 
 // This holds even if there are no teams, since an empty log doesn't show that nobody calls.
-fn for_gaps(usage: UsageLog, quiet_days: Size, today: Date) -> List<Blocker> {
-  claim result.is_empty() == has_no_gap(usage, today.day_number() - quiet_days, today)
+fn for_gaps(usage: UsageLog, needed_days: Size, today: Date) -> List<Blocker> {
+  claim result.is_empty() == has_no_gap(usage, today.day_number() - needed_days, today)
   claim every wait: Size {
-    lapse_within(result, wait) == has_no_gap(usage, today.day_number() + wait - quiet_days, today)
+    lapse_within(result, wait) == has_no_gap(usage, today.day_number() + wait - needed_days, today)
   }
 
   claim every blocker: Blocker {
-    result.has(blocker) == (blocker.team is none and blocker.is_for_gap(usage, quiet_days, today))
+    result.has(blocker) == (blocker.team is none and blocker.is_for_gap(usage, needed_days, today))
   }
 
   logged_days = usage.logged_run(today)
-  days_left = quiet_days - logged_days
+  days_left = needed_days - logged_days
   if days_left > 0 {
     [Blocker { team: none, reason: :log_gap(logged_days), days_left }]
   } else {

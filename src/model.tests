@@ -304,7 +304,7 @@ type Situation =
   | conditional_wait
   | call_holds_early_stage
   | only_yesterday_holds_outage
-  | in_outage_after_gap
+  | outage_after_gap
   | removed_after_withdrawal
   | removed_after_resolution
   | no_teams
@@ -327,7 +327,9 @@ fn World.shows(self, situation: Situation, found: Standing) -> Bool {
     :only_yesterday_holds_outage => found.stages.any(one => {
       one.stage.quiet_days == 0 and one.blockers is [only] and only.team is none
     })
-    :in_outage_after_gap => found.permitted.kind == :trial_outage and not @is_logged(@today - 2)
+    :outage_after_gap => not @is_logged(@today - 2) and found.stages.any(one => {
+      one.stage.kind == :trial_outage and one.blockers.all(blocker => blocker.team is not none)
+    })
     :removed_after_withdrawal => is_removed and @releases.any(one => @has_happened(one.withdrawn))
     :removed_after_resolution => is_removed and @disputes.any(one => @has_happened(one.resolved))
     :no_teams => found.teams.is_empty()

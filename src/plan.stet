@@ -26,6 +26,12 @@ pub data Stage {
     "an announcement can't wait for notice or quiet days",
     kind != :removal or quiet_days > 0, "removal needs quiet_days of at least 1"
 
+// How many days in a row, up to yesterday, the usage log has to cover. Even with no quiet days, a
+// trial outage needs one, since a failed export could hide a team that hasn't been told.
+pub fn Stage.log_days(self) -> Size {
+  if @kind == :trial_outage { max(@quiet_days, 1) } else { @quiet_days }
+}
+
 pub type Stages = List<Stage>
   where has_both_ends(it), "must begin with the only announcement and end with the only removal",
     never_eases(it), "a stage can't be of a milder kind, or need fewer days, than an earlier one"

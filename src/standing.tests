@@ -36,7 +36,8 @@ test "a gap in the log holds removal back, and no team is blamed" {
 }
 
 test "a feature with no teams still needs its quiet days in the log" {
-  expect stage_on(Records { ..ads_records(""), events: Events {} }, 3) == "brownout"
+  expect stage_on(Records { ..ads_records(""), events: Events {} }, 3) == "warnings"
+  expect stage_on(Records { ..ads_records("??."), events: Events {} }, 3) == "brownout"
   expect stage_on(Records { ..ads_records("..."), events: Events {} }, 3) == "removed"
 }
 
