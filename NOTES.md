@@ -1,12 +1,7 @@
 # Notes
 
 ## Open questions about the spec
-1. **Does a missing day break a run of quiet days, or only fail to add to it?** Here it breaks the run, because a team may have called on that day. Otherwise a log that stopped months ago could still permit removal.
-2. **Does an extension hold off trial outages too?** The spec names only removal, so here it doesn't. A team that can't bear an outage has to object.
-3. **What does an objection do?** The spec doesn't say. Here it holds off trial outages and removal until it's resolved, and never lapses.
-4. **When has a team gone quiet, and does its return restart its notice?** Here it has gone quiet after as many quiet days as removal needs, unless the plan gives another number. A return restarts its quiet run and not its notice.
-5. **Is a day missing for a team that has no row on it?** Here it isn't, so long as the day has some row. A day that was only partly exported therefore looks complete, and can permit removal.
-6. **Is a known team's first logged call a return?** Here it isn't, however many quiet days came before it. So if the log keeps only recent months, a team whose earlier calls have dropped out isn't listed as returned. Its call still holds removal back.
+None.
 
 ## Rules that must always hold
 1. My team's notice period doesn't start until we've been told and there's a replacement that we can use, and no stage comes before we've had all its notice.
@@ -25,11 +20,16 @@
 - Two replacements with the same name and release date, which some team can use both of, have to agree on `withdrawn`. Entries that differ in name or release date are separate replacements, and withdrawing one leaves the other.
 - A notice period of N days that starts on the 1st is served on day 1 + N.
 - Today never counts as a quiet day, but a call today ends the run.
+- A missing day breaks a run of quiet days.
+- A day with any row is logged for every team.
+- An objection holds off trial outages and removal until it's resolved, and never lapses.
+- An extension holds off removal alone. A team that can't bear an outage has to object.
 - A team's longest extension decides, and a later, shorter one doesn't cut it short. An extension doesn't move the team's clock.
 - A feature with no teams needs no notice or replacement, but the log still has to cover its quiet days, and yesterday for a trial outage.
 - A gap in the usage log blocks a stage once, without being blamed on a team.
 - A trial outage with no quiet days needs only yesterday in the log, and asks no team to be quiet. Any row for yesterday will do, with or without calls, and one for today won't. Without one, its gap has 1 day left.
-- A team's first call isn't a return. A later one is, if there was a long enough run of logged quiet days at any time since its previous call.
+- A team has gone quiet after as many quiet days as removal needs, unless the plan gives another number. A return restarts its quiet run and not its notice.
+- A team's first logged call is never a return, even if the team was already known. A later one is, if there was a long enough run of logged quiet days at any time since its previous call.
 - The permitted stage can go back, as when a team returns or a new one appears. Nothing records whether a trial outage was actually held.
 - A misspelled field in the plan or the events is refused. Extra columns in the usage log are ignored.
 - A team's name in the usage log can't span lines, since two stray quotes would otherwise hide the rows between them. A quoted cell in an extra column can, unless it looks like such rows: it has a whole row's commas, and a date that stands alone between commas or line ends.

@@ -60,9 +60,9 @@ The optional `teams` names consumers that the logs may not show. `gone_quiet_day
 
 To withdraw a replacement or resolve an objection, add the date to its own entry.
 
-**The usage log** ([example](example/usage.csv)) is CSV with the columns `date`, `team` and `calls`. A day with no row is missing, and breaks every run of quiet days, so log a day without calls as `2027-01-06,,0`. Count the calls that a trial outage turned away too.
+**The usage log** ([example](example/usage.csv)) is CSV with the columns `date`, `team` and `calls`. A day with no row is missing, and breaks every run of quiet days, so log a day without calls as `2027-01-06,,0`. Count the calls that a trial outage turned away too. A day with any row is logged for every team, so a partly exported day looks complete, and should be left out altogether. A team's first logged call is never a return, so trimming old rows loses returns. It also loses any team that only those rows name.
 
-NOTES.md has the finer rules, and the questions that the spec leaves open.
+NOTES.md has the finer rules.
 
 ## The library
 
