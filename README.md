@@ -66,27 +66,50 @@ NOTES.md has the finer rules.
 
 ## The library
 
-The modules in src/, apart from main.stet, do no input or output. They aren't a package that `stet add` can install, so put your caller beside them. Build a `Records` from values or with the parsers, and pass it to `standing.assess`:
+This folder is a package. It does no input or output, so it needs no grants. With a checkout of it in `retirement`, these commands start a project beside it, add the package and copy the example's files:
+
+```sh
+stet new release_tool tool empty
+cd release_tool
+stet add ../retirement acme/retirement
+cp -R ../retirement/example example
+```
+
+The scope, `acme`, is yours to choose, but the name has to be `retirement`. To get later fixes, run `stet add` again on a newer checkout.
+
+Put this in the new project's src/main.stet. `stet run` then prints `May remove: false` and the report above.
 
 ```stet
-import time
-import ./events
-import ./plan
-import ./records { Records }
-import ./standing
-import ./usage_csv
+import io
+import time { Date }
+import acme/retirement { Records }
 
-pub fn may_remove(plan_json: Str, events_json: Str, usage: Str, today: time.Date) -> Bool {
-  known = Records {
-    plan: plan.parse(plan_json),
-    events: events.parse(events_json),
-    usage: usage_csv.parse(usage),
+const example_plan: Str = embed "../example/plan.json"
+const example_events: Str = embed "../example/events.json"
+const example_usage: Str = embed "../example/usage.csv"
+
+fn read_records(plan_json: Str, events_json: Str, usage: Str) -> Records {
+  Records {
+    plan: retirement.parse_plan(plan_json),
+    events: retirement.parse_events(events_json),
+    usage: retirement.parse_usage(usage),
   }
-  standing.assess(known, today).permitted.kind == :removal
+}
+
+pub fn may_remove(plan_json: Str, events_json: Str, usage: Str, today: Date) -> Bool {
+  retirement.assess(read_records(plan_json, events_json, usage), today).permitted.kind == :removal
+}
+
+fn main() {
+  today = Date.of(2027, 1, 7) else panic("that's a date")
+  Console.print("May remove: {may_remove(example_plan, example_events, example_usage, today)}")
+
+  standing = retirement.assess(read_records(example_plan, example_events, example_usage), today)
+  io.with_stdout(add => add(retirement.report_text(standing)))
 }
 ```
 
-The `Standing` also has `earliest_removal`, `holdouts`, each stage's blockers, and each team's clock, quiet run and returns. `Records.as_of` rewinds to an earlier day, and `report.text` writes the report above.
+The `Standing` also has `earliest_removal`, `holdouts`, each stage's blockers, and each team's clock, quiet run and returns. `Records.as_of` rewinds to an earlier day. To build the records from values, write a `Plan` and an `Events` with the files' fields, and fill a `UsageLog.new()` by `add_day` and `add_call`. `stet doc acme/retirement` lists all of it.
 
 ## What's proved, and what's only tested
 
