@@ -17,3 +17,6 @@ stet run > ../printed
 { echo 'May remove: false'; cat example/report.txt; } | diff - ../printed
 "$PROGRAM" example/plan.json example/events.json example/usage.csv --today 2027-01-07 |
   diff - example/report.txt
+
+sed 's|^import retirement|import acme/retirement|' "$library/test/caller.tests" > src/caller.tests
+stet test src/caller.tests

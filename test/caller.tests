@@ -1,0 +1,107 @@
+// Uses all that the library offers, from outside it. package.sh also runs these in another project.
+import csv
+import json
+import time { Date }
+import retirement {
+  Blocker, Events, Extension, Forecast, FutureEntry, Kind, Notice, Objection, Plan, Reason, Records,
+  Replacement, Return, Stage, StageStanding, Standing, Team, TeamStanding, UsageLog, assess,
+}
+
+const plan_json: Str = embed "../example/plan.json"
+const events_json: Str = embed "../example/events.json"
+const usage_csv: Str = embed "../example/usage.csv"
+const expected_report: Str = embed "../example/report.txt"
+
+fn january(day: Int) -> Date { Date.of(2027, 1, day) else panic("January has that day") }
+
+const ads: Team = "ads"
+const announced = Stage { name: "announced", kind: Kind.announcement, notice_days: 0 }
+const outage = Stage { name: "outage", kind: Kind.trial_outage, notice_days: 2 }
+const removed = Stage { name: "removed", kind: Kind.removal, notice_days: 9, quiet_days: 3 }
+
+fn from_values() -> Records {
+  var usage = UsageLog.new()
+  usage.add_call(january(1), ads)
+  usage.add_day(january(2))
+  usage.add_call(january(3), ads)
+  Records {
+    plan: Plan {
+      feature: "search-v1",
+      stages: [announced, outage, removed],
+      teams: [ads],
+      gone_quiet_days: 1,
+    },
+    events: Events {
+      notices: [Notice { team: ads, sent: january(1) }],
+      replacements: [
+        Replacement { name: "v2", released: january(2), team: ads, withdrawn: january(8) },
+      ],
+      objections: [
+        Objection { team: ads, raised: january(3), reason: "slow", resolved: january(7) },
+      ],
+      extensions: [Extension { team: ads, granted: january(3), through: january(20) }],
+    },
+    usage,
+  }
+}
+
+test "a caller builds records from values, rewinds them, and reads the whole standing" {
+  gap = Blocker { team: none, reason: Reason.log_gap(0), days_left: 1 }
+  objection = Blocker { team: ads, reason: :objection(january(3), "slow"), days_left: 0 }
+  expect objection.reason.needs_action() and not gap.reason.needs_action()
+
+  expect assess(from_values().as_of(january(5)), january(5)) == Standing {
+    feature: "search-v1",
+    today: january(5),
+    permitted: announced,
+    earliest_removal: Forecast.if_settled(january(21)),
+    holdouts: [ads],
+    stages: [
+      StageStanding { stage: announced, blockers: [] },
+      StageStanding { stage: outage, blockers: [gap, objection] },
+      StageStanding {
+        stage: removed,
+        blockers: [
+          Blocker { ..gap, days_left: 3 },
+          Blocker { team: ads, reason: :notice_running(january(2)), days_left: 6 },
+          Blocker { team: ads, reason: :recent_call(january(3)), days_left: 2 },
+          objection,
+          Blocker { team: ads, reason: :extension(january(20)), days_left: 16 },
+        ],
+      },
+    ],
+    teams: [
+      TeamStanding {
+        team: ads,
+        told: january(1),
+        replacement: january(2),
+        clock_start: january(2),
+        last_call: january(3),
+        quiet_days: 0,
+        returns: [Return { date: january(3), quiet_days: 1 }],
+      },
+    ],
+  }
+}
+
+test "a caller gets the command's report from the three texts" {
+  records = Records {
+    plan: retirement.parse_plan(plan_json),
+    events: retirement.parse_events(events_json),
+    usage: retirement.parse_usage(usage_csv),
+  }
+
+  expect retirement.report_text(assess(records, january(7))) == expected_report
+}
+
+test "a caller can tell why its input was refused" {
+  expect assess(from_values(), january(5)) fails FutureEntry { date: january(8) }
+  expect retirement.parse_plan(events_json) fails json.Error(_)
+  expect retirement.parse_events(plan_json) fails json.Error(_)
+  expect retirement.parse_usage("date,team,calls\n2027-01-01,,5") fails csv.RecordError {
+    line: 2,
+    ..,
+  }
+
+  expect retirement.parse_usage("date,team,calls\n\"") fails csv.ParseError { line: 2, .. }
+}
