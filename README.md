@@ -130,13 +130,16 @@ The proofs are about the records as they're given. "Every team" means each one t
 
 **Rewinding** is proved to keep the plan and every entry up to its day, to drop later entries, to undo later withdrawals and resolutions, and to add nothing. `assess` never refuses the result on that day.
 
-**Reading the usage log** is proved from the point where Stet's CSV library hands over a row, both for `usage_csv.parse` and for the command. Each row is recorded or else the log is refused. The log covers exactly the days that have a row, and has a team's call exactly where a row gives it calls.
+**Reading the usage log** is proved from the point where Stet's CSV library hands over a row, both for the library and for the command. Each row is recorded or else the log is refused. The log covers exactly the days that have a row, and has a team's call exactly where a row gives it calls.
+
+**The package's `assess`** is proved to give the same standing, or the same refusal, as the function that the command calls, given the same records and day.
 
 **These are only tested:**
 - That every line of the usage log is read and split into the right cells, and that a good log is accepted. Generated logs vary the column order, quoting, padding and line endings, and a simulation fails the disk during a read.
 - That stray quotes can't hide a row inside another row's cell.
 - Reading the plan and the events, the command's options, and that the command passes what it read to `assess`.
-- The order of a stage's blockers.
+- That another project can add the package with no grants, use all of it, and get the command's report from the same three texts. A script runs the commands and the example above as they're shown.
+- The order of a stage's blockers, and that a gap in the log is listed only once.
 - The report's text, including its "3 of 5" and its list of the teams that returned.
 
 The standing is also compared with a day-by-day model on 4,000 random plans and histories, with and without rewinding, and a script runs the command on 500 teams with three years of usage.
