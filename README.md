@@ -109,7 +109,7 @@ fn main() {
 }
 ```
 
-The `Standing` also has `earliest_removal`, `holdouts`, each stage's blockers, and each team's clock, quiet run and returns. `Records.as_of` rewinds to an earlier day. To build the records from values, write a `Plan` and an `Events` with the files' fields, and fill a `UsageLog.new()` by `add_day` and `add_call`. `stet doc acme/retirement` lists all of it.
+The `Standing` also has `earliest_removal`, `holdouts`, each stage's blockers, and each team's clock, quiet run and returns. `Records.as_of` rewinds to an earlier day. To build the records from values, write a `Plan` and an `Events` with the files' fields, and fill a `UsageLog.new()` by `add_day` and `add_call`. A value that a file would be refused for then panics, so check outside data first, as with `retirement.Team.of(name)`. `stet doc acme/retirement` lists all of it.
 
 ## What's proved, and what's only tested
 

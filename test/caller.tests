@@ -105,3 +105,14 @@ test "a caller can tell why its input was refused" {
 
   expect retirement.parse_usage("date,team,calls\n\"") fails csv.ParseError { line: 2, .. }
 }
+
+test "a caller can check a value before it builds with it" {
+  expect Team.of("ads ") is none
+  expect retirement.Name.of("") is none
+  expect retirement.QuietSpell.of(0) is none
+  expect retirement.Stages.of([announced, outage]) is none
+
+  withdrawn = from_values().events.replacements[0]
+  listed_again = Replacement { ..withdrawn, withdrawn: none }
+  expect retirement.Replacements.of([withdrawn, listed_again]) is none
+}
