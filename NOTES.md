@@ -1,7 +1,8 @@
 # Notes
 
 ## Open questions about the spec
-None.
+- Should a gap on any other day stop an outage from counting? An outage needs only its own day, the day before and its quiet days in the log. If some other missing day had the only call from a team that nobody has told, that team isn't known, and the outage counts until the day is filled in.
+- Should a plan be refused if a required stage shares its name with another trial outage stage? It's accepted, but no outage can be recorded for that stage until one of them is renamed.
 
 ## Rules that must always hold
 1. My team's notice period doesn't start until we've been told and there's a replacement that we can use, and no stage comes before we've had all its notice.
@@ -9,9 +10,11 @@ None.
 3. A day that's missing from the usage log never counts as quiet, and the feature isn't removed until every team has had the whole run of quiet days.
 4. There's no trial outage or removal while an objection is open.
 5. A stage that nothing holds back is permitted, and a team is named as a blocker only if it is one.
-6. The earliest removal date is the first day on which removal would be permitted, if nobody called again.
+6. The earliest removal date is the first day on which removal would be permitted, if nobody called again. It includes every soak.
 7. A team that calls again after going quiet is pointed out.
 8. No trial outage is permitted unless yesterday is in the usage log.
+9. No stage is permitted until every earlier required outage has been held and has soaked.
+10. An outage never counts unless every team had had its notice first, and no missing day helps one count.
 
 ## Other rules
 - A team is any name in the plan's `teams`, in an event, or on a usage row with calls. Each one has to be told, even if it has only objected or last called years ago.
@@ -30,6 +33,15 @@ None.
 - A trial outage with no quiet days needs only yesterday in the log, and asks no team to be quiet. Any row for yesterday will do, with or without calls, and one for today won't. Without one, its gap has 1 day left.
 - A team has gone quiet after as many quiet days as removal needs, unless the plan gives another number. A return restarts its quiet run and not its notice.
 - A team's first logged call is never a return, even if the team was already known. A later one is, if there was a long enough run of logged quiet days at any time since its previous call.
-- The permitted stage can go back, as when a team returns or a new one appears. Nothing records whether a trial outage was actually held.
+- The permitted stage can go back, as when a team returns, a new one appears or an outage stops counting.
+- Outages are judged afresh each time, by the teams and clocks of today. So a new team or a withdrawn replacement can undo one.
+- An outage that's held today can count before today is logged. It stops counting tomorrow if its day is still missing.
+- An outage can count on a day when its stage wasn't permitted, since a call or a new objection on its own day doesn't spoil it.
+- A stage soaks from its first outage that counts, and a repeat doesn't restart that. Held on the 5th with `soak_days` of 7, it has soaked on the 12th.
+- A required stage that hasn't soaked blocks every later stage, but not itself. Those blockers come after the log's gap and before the teams', in the plan's order, and are blamed on no team.
+- An owed outage can be held from the first day, from today on, on which its stage would be permitted, given no more calls or gaps, each earlier owed outage held when first permitted, and all else settled today. The earliest removal date assumes the same while any outage is owed.
+- If settling everything today would make an outage that was held today count, those dates take its soak from today.
+- Identical outage entries are one. Outages of a stage that isn't required are judged and listed, but block nothing.
+- An outage's `stage` is compared exactly, and only with the trial outage stages. The command refuses a wrong one even if `--rewind` would drop that entry.
 - A misspelled field in the plan or the events is refused. Extra columns in the usage log are ignored.
 - A team's name in the usage log can't span lines, since two stray quotes would otherwise hide the rows between them. A quoted cell in an extra column can, unless it looks like such rows: it has a whole row's commas, and a date that stands alone between commas or line ends.
