@@ -30,6 +30,7 @@ pub type Replacements = events.Replacements
 pub type Replacement = events.Replacement
 pub type Objection = events.Objection
 pub type Extension = events.Extension
+pub type Outage = events.Outage
 pub type UsageLog = usage.UsageLog
 
 // What comes out.
@@ -42,11 +43,12 @@ pub type Wait = blockers.Wait
 pub type TeamStanding = standing.TeamStanding
 pub type Return = usage.Return
 pub type FutureEntry = standing.FutureEntry
+pub type UnknownStage = records.UnknownStage
 
 // Reads a plan from JSON.
 pub fn parse_plan(source: [u8]) -> Plan fails json.Error { plan.parse(source) }
 
-// Reads the notices, replacements, objections and extensions from JSON.
+// Reads the notices, replacements, objections, extensions and outages from JSON.
 pub fn parse_events(source: [u8]) -> Events fails json.Error { events.parse(source) }
 
 // Reads a usage log from CSV with the columns date, team and calls.
@@ -57,7 +59,8 @@ pub fn parse_usage(source: Str) -> UsageLog fails csv.ParseError | csv.RecordErr
 }
 
 // The feature's standing on a day. A later entry is refused, so use `Records.as_of` for a past one.
-pub fn assess(records: Records, today: Date) -> Standing fails FutureEntry {
+// So is an outage that doesn't name exactly one trial outage stage.
+pub fn assess(records: Records, today: Date) -> Standing fails FutureEntry | UnknownStage {
   // The command calls that function too, and all that's proved of it holds here.
   claim same as standing.assess
 

@@ -1,8 +1,8 @@
-// The logs that people keep: notices, replacement releases, objections and extensions. None of them
-// has to be in order.
+// The logs that people keep: notices, replacement releases, objections, extensions and trial
+// outages. None of them has to be in order.
 import json { Json }
 import time { Date }
-import ./plan { Name, Team }
+import ./plan { Name, Stage, Team }
 
 pub data Notice { team: Team, sent: Date }
 
@@ -33,11 +33,19 @@ pub data Objection { team: Team, raised: Date, reason: Text, resolved: Date? = n
 pub data Extension { team: Team, granted: Date, through: Date }
   where granted <= through, "can't end before it's granted"
 
+// `stage` is any text, so that a wrong one is refused by name when it's compared with the plan.
+pub data Outage { stage: Text, held: Date }
+
+pub fn Outage.is_of(self, stage: Stage) -> Bool {
+  stage.kind == :trial_outage and stage.name == @stage
+}
+
 pub data Events {
   notices: List<Notice> = [],
   replacements: Replacements = [],
   objections: List<Objection> = [],
   extensions: List<Extension> = [],
+  outages: List<Outage> = [],
 }
 
 pub Events is Json
@@ -103,6 +111,7 @@ pub spec fn Events.ends_by(self, day: Int) -> Bool {
       one.raised.day_number() <= day and (one.resolved is none or is_by(one.resolved, day))
     }
     and every extension in @extensions { extension.granted.day_number() <= day }
+    and every outage in @outages { outage.held.day_number() <= day }
 }
 
 // Whether these are all the events that had begun by the date, and no others, with any later
@@ -113,6 +122,9 @@ pub spec fn Events.is_rewound_from(self, whole: Events, date: Date) -> Bool {
   }
     and every one: Extension {
       @extensions.has(one) == (whole.extensions.has(one) and one.granted <= date)
+    }
+    and every one: Outage {
+      @outages.has(one) == (whole.outages.has(one) and one.held <= date)
     }
     and every past in @replacements {
       any one in whole.replacements { one.stood_as(past, date) }
@@ -157,6 +169,7 @@ pub fn Events.as_of(self, date: Date) -> Events {
       .filter(one => one.raised <= date)
       .map(one => Objection { ..one, resolved: unless_after(one.resolved, date) }),
     extensions: @extensions.filter(extension => extension.granted <= date),
+    outages: @outages.filter(outage => outage.held <= date),
   }
 }
 

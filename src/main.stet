@@ -7,7 +7,7 @@ import system
 import time
 import ./events
 import ./plan
-import ./records { Records }
+import ./records { Records, UnknownStage }
 import ./report
 import ./standing
 import ./usage { UsageLog }
@@ -17,7 +17,7 @@ import ./usage_csv
 // earliest removal date.
 data Options {
   plan: cli.File,     // the stages, as JSON
-  events: cli.File,   // the notices, replacements, objections and extensions, as JSON
+  events: cli.File,   // the notices, replacements, objections, extensions and outages, as JSON
   usage: cli.File,    // the usage log, as CSV with the columns date, team and calls
   today: time.Date?,  // the day to report on, if it isn't today in UTC
   rewind: Bool,       // leave out what happened after that day, instead of refusing it
@@ -57,8 +57,12 @@ fn read_usage(file: cli.File) -> UsageLog {
 fn run(options: Options) -> Text {
   today = options.today else time.date(Clock.now())
   var known = read_records(options)
-  if options.rewind { known = known.as_of(today) }
-  found = standing.assess(known, today) catch entry {
+  if options.rewind {
+    known.check_outages()  // Like any other mistake in a file, this isn't excused by its date.
+    known = known.as_of(today)
+  }
+
+  found = standing.assess(known, today) catch standing.FutureEntry(entry) {
     advice = "correct it, or pass --rewind to leave out later entries"
     fail BadInput { message: "an entry is dated {entry.date}, which is after {today}: {advice}" }
   }
@@ -71,6 +75,8 @@ fn main() -> u8 {
   text = run(options) catch e {
     message = match e {
       BadInput(bad) => bad.message
+      UnknownStage(stage) =>
+        "{options.events}: \"{stage.name}\" must name exactly one trial outage stage in the plan"
       io.Error(reason) => "{reason.unquoted()}"
     }
 

@@ -1,4 +1,5 @@
 // These tests run the real main on a simulated machine.
+import json
 import server/scenarios { CommandResult, run_command, write_file }
 import ./helpers { day }
 import ./usage_samples { Sample }
@@ -129,6 +130,34 @@ test "a rewound outage needs the day before the one that it's rewound to" with s
 
       Blocking removal:
       """)
+  })
+}
+
+// The example's events, with these outages, each as its stage and its date.
+fn events_with(outages: [(Str, Str)]) -> List<u8> {
+  entries =
+    outages.map(((stage, held)) => json.object().put("stage", stage).put("held", held).finish())
+  events_file.replace(`"notices"`, `"outages": [` + entries.join(", ") + `], "notices"`)
+}
+
+test "an outage of an unknown stage is refused by name, even when rewinding" with scenarios {
+  name = each("warnings", "one hour outage", "one-hour outage ")
+  options = each("--today 2027-01-07", "--today 2027-01-04 --rewind")
+  with_example(() => {
+    write_file("events", events_with([(name, "2027-01-05")]))
+    expect run_command("{files} {options}")
+      == refusal("events: \"{name}\" must name exactly one trial outage stage in the plan")
+  })
+}
+
+test "an outage after today is refused, or dropped by rewinding" with scenarios {
+  with_example(() => {
+    write_file("events", events_with([("one-hour outage", "2027-01-08")]))
+    advice = "correct it, or pass --rewind to leave out later entries"
+    expect run_command("{files} --today 2027-01-07")
+      == refusal("an entry is dated 2027-01-08, which is after 2027-01-07: {advice}")
+    expect run_command("{files} --today 2027-01-07 --rewind")
+      == CommandResult { stdout: expected_report.utf8_lossy() }
   })
 }
 

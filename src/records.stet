@@ -33,6 +33,32 @@ pub fn Records.teams(self) -> List<Team> {
   Set.of(named).keys().sorted()
 }
 
+// An outage's `stage` isn't the name of exactly one trial outage stage in the plan.
+pub data UnknownStage { name: Text }
+
+// Whether exactly one trial outage stage has this name.
+pub spec fn Records.has_one_trial(self, name: Str) -> Bool {
+  @plan.stages.count(stage => stage.kind == :trial_outage and stage.name == name) == 1
+}
+
+pub spec fn Records.knows_every_stage(self) -> Bool {
+  every outage in @events.outages { @has_one_trial(outage.stage) }
+}
+
+// Refuses an outage that can't be matched with its stage. `assess` does this too.
+pub fn Records.check_outages(self) fails UnknownStage {
+  claim succeeds == @knows_every_stage()
+  claim if fails UnknownStage { name } {
+    not @has_one_trial(name) and any outage in @events.outages { outage.stage == name }
+  }
+
+  for outage in @events.outages {
+    if @plan.stages.count(stage => outage.is_of(stage)) != 1 {
+      fail UnknownStage { name: outage.stage }
+    }
+  }
+}
+
 // The date of the last thing that's logged as having happened. An extension's end isn't one.
 pub fn Records.latest_entry(self) -> Date? {
   claim every day: Int { @ends_by(day) == (result is none or is_by(result, day)) }
@@ -41,6 +67,7 @@ pub fn Records.latest_entry(self) -> Date? {
     + @events.replacements.map(replacement => replacement.withdrawn else replacement.released)
     + @events.objections.map(objection => objection.resolved else objection.raised)
     + @events.extensions.map(extension => extension.granted)
+    + @events.outages.map(outage => outage.held)
     + @usage.logged.map(day => Date.from_day_number(day))
   dates.max()
 }
@@ -55,8 +82,9 @@ pub fn Records.as_of(self, date: Date) -> Records {
   claim result.events.is_rewound_from(@events, date)
   claim result.usage.is_rewound_from(@usage, date)
 
-  // So `assess` never refuses the result on that day.
+  // So `assess` never refuses the result on that day, unless an outage's stage was already wrong.
   claim result.ends_by(date.day_number())
+  claim if @knows_every_stage() { result.knows_every_stage() }
 
   Records { plan: copy @plan, events: @events.as_of(date), usage: @usage.as_of(date) }
 }

@@ -1,4 +1,4 @@
-import ./events { Extension, Notice, Objection, Replacement }
+import ./events { Extension, Notice, Objection, Outage, Replacement }
 import ./helpers { ads_records, day }
 
 test "every team that's named anywhere is listed once, in order" {
@@ -12,7 +12,16 @@ test "every team that's named anywhere is listed once, in order" {
   expect records.teams() == ["ads", "caller", "extended", "objector", "planned", "served", "told"]
 }
 
-type Entry = call | quiet_day | notice | release | withdrawal | objection | resolution | extension
+type Entry =
+  | call
+  | quiet_day
+  | notice
+  | release
+  | withdrawal
+  | objection
+  | resolution
+  | extension
+  | outage
 
 // The same records, with one more thing that happened on day 5.
 fn with_entry(take records: Records, entry: Entry) -> Records {
@@ -26,6 +35,7 @@ fn with_entry(take records: Records, entry: Entry) -> Records {
     :objection => logs.objections.push(Objection { team: "maps", raised: day(5), reason: "" })
     :resolution => logs.objections[0].resolved = day(5)
     :extension => logs.extensions.push(Extension { team: "ads", granted: day(5), through: day(9) })
+    :outage => logs.outages.push(Outage { stage: "brownout", held: day(5) })
   }
 
   records
@@ -39,4 +49,23 @@ test "each kind of entry has a date, and isn't there on the day before" {
   expect after.latest_entry() == day(5)
   expect after.as_of(day(4)) == before
   expect after.as_of(day(5)) == after
+}
+
+test "an outage has to name a trial outage stage" {
+  var records = ads_records("x")
+  records.events.outages = [Outage { stage: "brownout", held: day(0) }]
+  records.check_outages()
+
+  name: Text = each("warnings", "removed", "Brownout", "brownout ", "")
+  records.events.outages.push(Outage { stage: name, held: day(0) })
+  expect records.check_outages() fails UnknownStage { name }
+}
+
+test "an outage's stage can share its name, but not with another trial outage" {
+  var records = ads_records("x")
+  records.events.outages = [Outage { stage: "brownout", held: day(0) }]
+  records.plan.stages[1].name = "brownout"
+  records.check_outages()
+  records.plan.stages[1].kind = :trial_outage
+  expect records.check_outages() fails UnknownStage { name: "brownout" }
 }

@@ -3,7 +3,7 @@ import time { Date, DayNumber }
 import ./blockers { Blocker, allows, allows_if_settled, clear_within, lapse_within }
 import ./events { is_by }
 import ./plan { Name, Stage, Team }
-import ./records { Records, is_in_name_order }
+import ./records { Records, UnknownStage, is_in_name_order }
 import ./usage { Return }
 
 pub data Standing {
@@ -51,11 +51,17 @@ pub fn assess(records: Records, today: Date) -> Standing {
 
   claim never panics
 
-  // **Later entries.** Any entry after today is refused, and nothing else is. The refusal gives the
-  // date of the last one.
-  claim fails == not records.ends_by(now)
+  // **Refusals.** An entry after today is refused, with the date of the last one. So is an outage
+  // of an unknown stage, with that name. Nothing else is.
+  claim succeeds == (records.ends_by(now) and records.knows_every_stage())
+  claim if not records.ends_by(now) { fails FutureEntry(_) }
   claim if fails FutureEntry { date } {
     records.ends_by(date.day_number()) and not records.ends_by(date.day_number() - 1)
+  }
+
+  claim if fails UnknownStage { name } {
+    not records.has_one_trial(name)
+      and any outage in records.events.outages { outage.stage == name }
   }
 
   claim if succeeds {
@@ -170,6 +176,7 @@ pub fn assess(records: Records, today: Date) -> Standing {
   }
 
   if records.latest_entry() is some(date) and date > today { fail FutureEntry { date } }
+  records.check_outages()
 
   stages = records.plan.stages.map(stage => StageStanding {
     stage,
