@@ -8,6 +8,7 @@ import json
 import time { Date }
 import ./src/blockers
 import ./src/events
+import ./src/outages
 import ./src/plan
 import ./src/records
 import ./src/report
@@ -42,6 +43,8 @@ pub type Reason = blockers.Reason
 pub type Wait = blockers.Wait
 pub type TeamStanding = standing.TeamStanding
 pub type Return = usage.Return
+pub type OutageStanding = outages.OutageStanding
+pub type Flaw = outages.Flaw
 pub type FutureEntry = standing.FutureEntry
 pub type UnknownStage = records.UnknownStage
 

@@ -161,6 +161,20 @@ test "an outage after today is refused, or dropped by rewinding" with scenarios 
   })
 }
 
+test "an outage of a stage that isn't required is listed, and changes nothing else" with scenarios {
+  with_example(() => {
+    write_file("events", events_with([("one-hour outage", "2027-01-03")]))
+    expect run_command("{files} --today 2027-01-07") == CommandResult {
+      stdout: """
+        {expected_report.utf8_lossy()}
+        Trial outages held:
+          2027-01-03  one-hour outage  doesn't count: payroll hadn't had its notice  no calls logged
+
+        """,
+    }
+  })
+}
+
 test "a file that's missing or wrong is named" with scenarios {
   with_example(() => {
     expect run_command("plan events nowhere") == refusal("nowhere: no such file or folder")

@@ -3,6 +3,7 @@ import printf
 import time { Date }
 import unicode
 import ./blockers { Blocker }
+import ./outages { Flaw, OutageStanding }
 import ./standing { Forecast, StageStanding, Standing, TeamStanding }
 
 pub fn text(standing: Standing) -> Text {
@@ -18,6 +19,8 @@ pub fn text(standing: Standing) -> Text {
   if standing.teams.any(team => not team.returns.is_empty()) {
     sections.push(return_list(standing.teams))
   }
+
+  if not standing.outages.is_empty() { sections.push(outage_list(standing.outages)) }
 
   sections.join("\n")
 }
@@ -62,13 +65,14 @@ fn blocker_row(blocker: Blocker, today: Date) -> List<Text> {
     :recent_call(last) => "called on {last}"
     :objection(raised, reason) => "objected on {raised}: {reason}"
     :extension(through) => "has an extension through {through}"
-    :log_gap(logged_days) => match today.plus_days(-logged_days - 1) {
-      some(missing) => "{missing} is missing"
-      none => "can't go back before the year 0"
-    }
+    :log_gap(logged_days) => describe_gap(today.plus_days(-logged_days - 1))
   }
 
   ["  {blocker.team else "(usage log)"}", wait, why]
+}
+
+fn describe_gap(missing: Date?) -> Text {
+  if missing is some(date) { "{date} is missing" } else { "can't go back before the year 0" }
 }
 
 fn team_table(teams: [TeamStanding]) -> Text {
@@ -91,6 +95,35 @@ fn return_list(teams: [TeamStanding]) -> Text {
   }
 
   "Returned after going quiet:\n{columns(rows)}"
+}
+
+fn outage_list(held: [OutageStanding]) -> Text {
+  "Trial outages held:\n{columns(held.map(outage_row))}"
+}
+
+fn outage_row(outage: OutageStanding) -> List<Text> {
+  verdict = if outage.flaw is some(flaw) {
+    "doesn't count: {describe_flaw(flaw)}"
+  } else {
+    "counts"
+  }
+
+  calls = if outage.callers.is_empty() {
+    "no calls logged"
+  } else {
+    "called that day: {outage.callers.join(", ")}"
+  }
+
+  ["  {outage.held}", outage.stage.name, verdict, calls]
+}
+
+fn describe_flaw(flaw: Flaw) -> Text {
+  match flaw {
+    :no_notice(team) => "{team} hadn't had its notice"
+    :objection(team) => "{team} had objected"
+    :missing_day(missing) => describe_gap(missing)
+    :not_quiet(team) => "{team} wasn't quiet"
+  }
 }
 
 fn date_or_dash(date: Date?) -> Text {

@@ -1,6 +1,7 @@
-import ./events { Events, Extension, Objection }
+import ./events { Events, Extension, Notice, Objection, Outage }
 import ./helpers { ads_records, day }
 import ./model { random_standing }
+import ./plan { Stage }
 import ./records { Records }
 import ./standing { assess }
 
@@ -73,9 +74,35 @@ test "both ends of the calendar are put into words" {
   first = Date.of(0, 1, 1) else panic("that's a date")
   expect text(assess(records, first)).contains("3 days left  can't go back before the year 0\n")
 
+  var early = copy records
+  early.events.outages = [Outage { stage: "brownout", held: first }]
+  expect text(assess(early, first)).contains("doesn't count: can't go back before the year 0  ")
+
   last = Date.of(9999, 12, 31) else panic("that's a date")
   records.events.extensions = [Extension { team: "ads", granted: day(0), through: last }]
   expect report_on(records, 0).contains("Earliest removal:  no date before the year 10000\n")
+}
+
+test "outages are listed once each, by date and then in the plan's order" {
+  var records = ads_records("x....x?.x")
+  records.plan.stages.insert(3, Stage { ..records.plan.stages[2], name: "blackout", quiet_days: 1 })
+  records.events.notices.push(Notice { team: "maps", sent: day(0) })
+  records.usage.add_call(day(5), "maps")
+  records.events.objections = [
+    Objection { team: "maps", raised: day(3), reason: "", resolved: day(5) },
+  ]
+  records.events.outages = [9, 5, 7, 5, 4].map(on => Outage { stage: "blackout", held: day(on) })
+  records.events.outages.push(Outage { stage: "brownout", held: day(5) })
+  expect report_on(records, 9).ends_with("""
+
+    Trial outages held:
+      2027-01-05  blackout  doesn't count: maps had objected      no calls logged
+      2027-01-06  brownout  counts                                called that day: ads, maps
+      2027-01-06  blackout  counts                                called that day: ads, maps
+      2027-01-08  blackout  doesn't count: 2027-01-07 is missing  no calls logged
+      2027-01-10  blackout  doesn't count: ads wasn't quiet       no calls logged
+
+    """)
 }
 
 // The lines under a heading, with one space between words.

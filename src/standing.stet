@@ -2,6 +2,7 @@
 import time { Date, DayNumber }
 import ./blockers { Blocker, allows, allows_if_settled, clear_within, lapse_within }
 import ./events { is_by }
+import ./outages { OutageStanding }
 import ./plan { Name, Stage, Team }
 import ./records { Records, UnknownStage, is_in_name_order }
 import ./usage { Return }
@@ -14,6 +15,7 @@ pub data Standing {
   holdouts: List<Team>,  // The teams that hold removal back, in order of name.
   stages: List<StageStanding>,
   teams: List<TeamStanding>,
+  outages: List<OutageStanding> = [],  // By date, and then in the plan's order.
 }
 
 // When removal could come, if nobody calls again and every day from today on gets logged.
@@ -178,6 +180,7 @@ pub fn assess(records: Records, today: Date) -> Standing {
   if records.latest_entry() is some(date) and date > today { fail FutureEntry { date } }
   records.check_outages()
 
+  histories = outages.judge(records, today)
   stages = records.plan.stages.map(stage => StageStanding {
     stage,
     blockers: blockers.of_stage(records, stage, today),
@@ -209,6 +212,7 @@ pub fn assess(records: Records, today: Date) -> Standing {
     holdouts: teams.filter(team => not blockers.of_team(records, removal, team, today).is_empty()),
     stages,
     teams: teams.map(team => team_standing(records, team, today)),
+    outages: outages.by_date(histories),
   }
 }
 

@@ -72,6 +72,20 @@ pub fn UsageLog.logged_run(self, today: Date) -> Size {
   end - start
 }
 
+pub fn UsageLog.has_call(self, team: Team, date: Date) -> Bool {
+  @calls.get(team) is some(days) and days.has(date.day_number())
+}
+
+// Whether the team called on any of this many days, counting back from the one before `end`.
+pub fn UsageLog.has_call_in_days_before(self, team: Team, count: Size, end: Date) -> Bool {
+  days = @calls.get(team) else return false
+  for day in end.day_number() - count..end.day_number() {
+    if DayNumber.of(day) is some(number) and days.has(number) { return true }
+  }
+
+  false
+}
+
 pub spec fn UsageLog.is_last_call(self, team: Team, date: Date?) -> Bool {
   (date is not some(last) or @called(team, last.day_number())) and every day: DayNumber {
     not @called(team, day) or (date is some(known) and day <= known.day_number())

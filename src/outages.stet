@@ -1,0 +1,88 @@
+// Judges the trial outages that were held: whether each one counts, and whom it hit.
+import time { Date, DayNumber }
+import ./events { Events }
+import ./plan { Stage, Team }
+import ./records { Records }
+import ./usage { UsageLog }
+
+// Why an outage doesn't count. The first that applies is given.
+pub type Flaw =
+  | no_notice(Team)
+  | objection(Team)
+  | missing_day(Date?)  // None if it's the day before the calendar's first.
+  | not_quiet(Team)
+
+pub data OutageStanding {
+  held: Date,
+  stage: Stage,
+  flaw: Flaw?,          // None if it counts.
+  callers: List<Team>,  // The teams that called that day, in order of name.
+}
+
+// The outages of one stage.
+pub data History { outages: List<OutageStanding> }
+
+// A team's clock as it now stands, which is slow to work out again for each outage.
+data Clock { team: Team, start: Date? }
+
+// The history of each stage in the plan.
+pub fn judge(records: Records, today: Date) -> List<History> {
+  clocks = records.teams().map(team => Clock { team, start: records.events.clock_start(team) })
+  var histories = List<History>()
+  for stage in records.plan.stages {
+    outages = days_held(records.events, stage).map(held => OutageStanding {
+      held,
+      stage,
+      flaw: own_flaw(records, clocks, stage, held, today),
+      callers: clocks.map(clock => clock.team).filter(team => records.usage.has_call(team, held)),
+    })
+
+    histories.push(History { outages })
+  }
+
+  histories
+}
+
+// All the outages, by date and then in the plan's order.
+pub fn by_date(histories: [History]) -> List<OutageStanding> {
+  histories.flat_map(history => history.outages).sorted_by(outage => outage.held)
+}
+
+// Identical entries are one outage.
+fn days_held(events: Events, stage: Stage) -> List<Date> {
+  Set.of(events.outages.filter(one => one.is_of(stage)).map(one => one.held)).keys()
+}
+
+// What's wrong with an outage, going by the teams and the usage log.
+fn own_flaw(records: Records, clocks: [Clock], stage: Stage, held: Date, today: Date) -> Flaw? {
+  if clocks.first_where(clock => not clock.had_run(stage.notice_days, held)) is some(clock) {
+    return :no_notice(clock.team)
+  }
+
+  if first_objector(records.events, held) is some(team) { return :objection(team) }
+  if missing_day(records.usage, stage, held, today) is some(flaw) { return flaw }
+  caller = try clocks.first_where(clock => {
+    records.usage.has_call_in_days_before(clock.team, stage.quiet_days, held)
+  })
+
+  :not_quiet(caller.team)
+}
+
+fn Clock.had_run(self, days: Size, by: Date) -> Bool {
+  @start is some(start) and time.days_between(start, by) >= days
+}
+
+// An objection that's raised on the day itself may have been caused by the outage.
+fn first_objector(events: Events, held: Date) -> Team? {
+  events.objections
+    .filter(one => one.raised < held and (one.resolved is not some(end) or end > held))
+    .map(one => one.team)
+    .min()
+}
+
+// The latest day that an outage needs and the log lacks. Today isn't over, so it's never missing.
+fn missing_day(usage: UsageLog, stage: Stage, held: Date, today: Date) -> Flaw? {
+  if held != today and not usage.logged.has(held.day_number()) { return :missing_day(held) }
+  logged_days = usage.logged_run(held)
+  if logged_days < stage.log_days() { :missing_day(held.plus_days(-logged_days - 1)) } else { none }
+}

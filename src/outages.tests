@@ -1,0 +1,72 @@
+import ./events { Notice, Objection, Outage, Replacement }
+import ./helpers { ads_records, day }
+
+// The brownout needs 4 days of notice, and here 2 quiet days.
+fn quiet_records(days: Str) -> Records {
+  var records = ads_records(days)
+  records.plan.stages[2].quiet_days = 2
+  records
+}
+
+// Judges one brownout, as seen from day 9.
+fn judged(take records: Records, held: Int) -> OutageStanding {
+  records.events.outages = [Outage { stage: "brownout", held: day(held) }]
+  [only] = by_date(judge(records, day(9))) else panic("there's one outage")
+  copy only
+}
+
+test "an outage counts from the day on which the notice is served" {
+  expect judged(ads_records("x........"), 3).flaw == :no_notice("ads")
+  expect judged(ads_records("x........"), 4).flaw is none
+}
+
+test "a new team or a withdrawn replacement undoes an outage" {
+  var records = ads_records("x........")
+  records.usage.add_call(day(8), "maps")
+  records.usage.add_call(day(8), "billing")
+  expect judged(records, 5).flaw == :no_notice("billing")
+
+  records = ads_records("x........")
+  records.events.replacements[0].withdrawn = day(8)
+  records.events.replacements.push(Replacement { name: "v3", released: day(2) })
+  expect judged(records, 5).flaw == :no_notice("ads")
+  expect judged(records, 6).flaw is none
+}
+
+test "an objection spoils an outage from the day after it's raised until it's resolved" {
+  var records = ads_records("x........")
+  records.events.notices.push(Notice { team: "maps", sent: day(0) })
+  records.events.objections = [
+    Objection { team: "maps", raised: day(4), reason: "", resolved: day(8) },
+    Objection { team: "ads", raised: day(5), reason: "", resolved: day(7) },
+  ]
+  expect [4, 5, 6, 7, 8].map(held => judged(records, held).flaw)
+    == [none, :objection("maps"), :objection("ads"), :objection("maps"), none]
+}
+
+test "an outage needs its day, the day before and its quiet days in the log, but not today" {
+  expect judged(ads_records("x....??.."), 6).flaw == :missing_day(day(6))
+  expect judged(ads_records("x....?..."), 6).flaw == :missing_day(day(5))
+  expect judged(ads_records("x...?..??"), 6).flaw is none
+  expect judged(quiet_records("x...?...."), 6).flaw == :missing_day(day(4))
+  expect judged(quiet_records("x..?....."), 6).flaw is none
+  expect judged(quiet_records("x........"), 9).flaw is none
+  expect judged(ads_records("x.......?"), 9).flaw == :missing_day(day(8))
+}
+
+test "a call spoils an outage only on one of its quiet days" {
+  expect judged(quiet_records(each("x...x....", "x....x...")), 6).flaw == :not_quiet("ads")
+  expect judged(ads_records("x...xx..."), 6).flaw is none
+
+  hit = judged(quiet_records("x..x..xx."), 6)
+  expect hit.flaw is none and hit.callers == ["ads"]
+}
+
+test "the first reason that applies is given" {
+  var records = quiet_records("x...?x...")
+  expect judged(records, 6).flaw == :missing_day(day(4))
+  records.events.objections.push(Objection { team: "ads", raised: day(1), reason: "" })
+  expect judged(records, 6).flaw == :objection("ads")
+  records.plan.teams.push("maps")
+  expect judged(records, 6).flaw == :no_notice("maps")
+}
