@@ -25,6 +25,7 @@ pub type Kind = plan.Kind
 pub type Name = plan.Name
 pub type Team = plan.Team
 pub type QuietSpell = plan.QuietSpell
+pub type Soak = plan.Soak
 pub type Events = events.Events
 pub type Notice = events.Notice
 pub type Replacements = events.Replacements

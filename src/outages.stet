@@ -1,7 +1,7 @@
 // Judges the trial outages that were held: whether each one counts, and whom it hit.
 import time { Date, DayNumber }
 import ./events { Events }
-import ./plan { Stage, Team }
+import ./plan { Name, Stage, Team }
 import ./records { Records }
 import ./usage { UsageLog }
 
@@ -11,6 +11,7 @@ pub type Flaw =
   | objection(Team)
   | missing_day(Date?)  // None if it's the day before the calendar's first.
   | not_quiet(Team)
+  | not_soaked(stage: Name)
 
 pub data OutageStanding {
   held: Date,
@@ -20,7 +21,17 @@ pub data OutageStanding {
 }
 
 // The outages of one stage.
-pub data History { outages: List<OutageStanding> }
+pub data History {
+  stage: Stage,
+  outages: List<OutageStanding>,
+  first_counted: Date?,  // The soak runs from this one, so a repeat doesn't restart it.
+}
+
+// Whether the stage is required, and hadn't soaked by this date.
+fn History.holds_back(self, date: Date) -> Bool {
+  @stage.soak_days is some(days)
+    and (@first_counted is not some(first) or time.days_between(first, date) < days)
+}
 
 // A team's clock as it now stands, which is slow to work out again for each outage.
 data Clock { team: Team, start: Date? }
@@ -33,11 +44,12 @@ pub fn judge(records: Records, today: Date) -> List<History> {
     outages = days_held(records.events, stage).map(held => OutageStanding {
       held,
       stage,
-      flaw: own_flaw(records, clocks, stage, held, today),
+      flaw: own_flaw(records, clocks, stage, held, today) else soak_flaw(histories, held),
       callers: clocks.map(clock => clock.team).filter(team => records.usage.has_call(team, held)),
     })
 
-    histories.push(History { outages })
+    first_counted = outages.filter(one => one.flaw is none).map(one => one.held).min()
+    histories.push(History { stage, outages, first_counted })
   }
 
   histories
@@ -66,6 +78,11 @@ fn own_flaw(records: Records, clocks: [Clock], stage: Stage, held: Date, today: 
   })
 
   :not_quiet(caller.team)
+}
+
+fn soak_flaw(earlier: [History], held: Date) -> Flaw? {
+  unsoaked = try earlier.first_where(history => history.holds_back(held))
+  :not_soaked(unsoaked.stage.name)
 }
 
 fn Clock.had_run(self, days: Size, by: Date) -> Bool {

@@ -70,3 +70,21 @@ test "the first reason that applies is given" {
   records.plan.teams.push("maps")
   expect judged(records, 6).flaw == :no_notice("maps")
 }
+
+test "an outage counts only once each earlier required stage has soaked" {
+  var records = ads_records("x...........")
+  records.plan.stages[2].soak_days = 2
+  records.plan.stages.insert(3, Stage { ..records.plan.stages[2], name: "blackout", soak_days: 3 })
+  records.plan.stages.insert(4, Stage { ..records.plan.stages[2], name: "last", soak_days: none })
+
+  // The brownout on day 3 is too early to count, and the one on day 5 is a repeat.
+  records.events.outages = [5, 3, 4].map(on => Outage { stage: "brownout", held: day(on) })
+    + [5, 6].map(on => Outage { stage: "blackout", held: day(on) })
+    + [5, 8, 9].map(on => Outage { stage: "last", held: day(on) })
+  histories = judge(records, day(12))
+  expect histories.map(history => history.first_counted)
+    == [none, none, day(4), day(6), day(9), none]
+  expect histories[3].outages.map(one => one.flaw) == [:not_soaked("brownout"), none]
+  expect histories[4].outages.map(one => one.flaw)
+    == [:not_soaked("brownout"), :not_soaked("blackout"), none]
+}

@@ -16,15 +16,20 @@ pub table Kind | needs_notice: Bool | heeds_objections: Bool | heeds_extensions:
   removal      | true               | true                   | true
 }
 
+pub type Soak = Size where it > 0, "must be at least 1"
+
 pub data Stage {
   name: Name,
   kind: Kind,
   notice_days: Size,     // How long each team's clock has to have run.
   quiet_days: Size = 0,  // How many days in a row, up to yesterday, have to show no calls.
+  // With this, the outage is required, and later stages wait this long after it's held.
+  soak_days: Soak? = none,
 }
   where kind != :announcement or notice_days + quiet_days == 0,
     "an announcement can't wait for notice or quiet days",
-    kind != :removal or quiet_days > 0, "removal needs quiet_days of at least 1"
+    kind != :removal or quiet_days > 0, "removal needs quiet_days of at least 1",
+    kind == :trial_outage or soak_days is none, "only a trial outage can have soak_days"
 
 // How many days in a row, up to yesterday, the usage log has to cover. Even with no quiet days, a
 // trial outage needs one, since a failed export could hide a team that hasn't been told.

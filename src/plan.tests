@@ -49,6 +49,22 @@ test "a stage's own numbers have to make sense" {
   }
 }
 
+test "only a trial outage can have soak_days, of at least 1" {
+  soaking = `"soak_days": 1, "kind"`
+  plan = parse(source_with([announcement, outage.replace(`"kind"`, soaking), outage, removal]))
+  expect plan.stages.map(stage => stage.soak_days) == [none, 1, none, none]
+
+  unsoaked = outage.replace(`"kind"`, soaking.replace("1", each("0", "-1")))
+  expect parse(source_with([announcement, unsoaked, removal])) fails json.Error {
+    path: "stages[1].soak_days",
+    ..,
+  }
+
+  kind = `"kind": "` + each("announcement", "warning", "removal")
+  source = source_with([announcement, warning, removal]).replace(kind, `"soak_days": 1, ` + kind)
+  expect complaint(source).contains("only a trial outage can have soak_days")
+}
+
 test "a misspelled field and a padded name are refused" {
   misspelled = outage.replace("quiet_days", "quiet")
   expect complaint(source_with([announcement, misspelled, removal])).contains("quiet")

@@ -123,6 +123,7 @@ fn describe_flaw(flaw: Flaw) -> Text {
     :objection(team) => "{team} had objected"
     :missing_day(missing) => describe_gap(missing)
     :not_quiet(team) => "{team} wasn't quiet"
+    :not_soaked(stage) => "{stage} hadn't soaked"
   }
 }
 
