@@ -1,7 +1,8 @@
 // What holds a stage back. Each rule has a function, and a spec that says on which days it's met.
 import time { Date, DayNumber }
 import ./events { Events }
-import ./plan { Stage, Team }
+import ./outages { History }
+import ./plan { Name, Stage, Team }
 import ./records { Records }
 import ./usage { UsageLog }
 
@@ -13,19 +14,21 @@ pub type Reason =
   | objection(raised: Date, reason: Text)
   | extension(through: Date)
   | log_gap(logged_days: Size)  // The day before this many days is missing.
+  | soaking(stage: Name, held: Date)
+  | outage_owed(stage: Name, from: Date?)  // With no date, it can't be held before the year 10000.
 
 // Whether somebody has to do something, because waiting won't clear it.
 pub fn Reason.needs_action(self) -> Bool {
   match self {
-    :not_told | :no_replacement | :objection(_, _) => true
-    :notice_running(_) | :recent_call(_) | :extension(_) | :log_gap(_) => false
+    :not_told | :no_replacement | :objection(_, _) | :outage_owed(_, _) => true
+    :notice_running(_) | :recent_call(_) | :extension(_) | :log_gap(_) | :soaking(_, _) => false
   }
 }
 
 pub type Wait = Int where it >= 0
 
 pub data Blocker {
-  team: Team?,  // None for a gap in the log, which is no team's doing.
+  team: Team?,  // None for a gap in the log or a required outage, which is no team's doing.
   reason: Reason,
   days_left: Wait,  // Until it clears, if any action that it needs is taken today.
 }
@@ -123,53 +126,79 @@ spec fn Blocker.clears_on(self, day: Int, today: Date) -> Bool {
   @days_left > 0 and today.day_number() + @days_left == day
 }
 
-// All that holds a stage back today: a gap in the log, and then each team's blockers.
-pub fn of_stage(records: Records, stage: Stage, today: Date) -> List<Blocker> {
-  claim result.is_empty() == allows(records, stage, today, today.day_number())
+// All that holds a stage back today: a gap in the log, the earlier outages that haven't soaked, and
+// then each team's blockers.
+pub fn of_stage(records: Records, stage: Stage, unsoaked: [Blocker], today: Date) -> List<Blocker> {
+  claim result.is_empty()
+    == (unsoaked.is_empty() and allows(records, stage, today, today.day_number()))
   claim every wait: Size {
-    lapse_within(result, wait) == allows(records, stage, today, today.day_number() + wait)
+    lapse_within(result, wait)
+      == (lapse_within(unsoaked, wait) and allows(records, stage, today, today.day_number() + wait))
   }
 
-  claim every blocker: Blocker { result.has(blocker) == blocker.holds(records, stage, today) }
+  claim every blocker: Blocker {
+    result.has(blocker) == (unsoaked.has(blocker) or blocker.holds(records, stage, today))
+  }
 
   claim if records.events.ends_by(today.day_number()) {
     every wait: Size {
       clear_within(result, wait)
-        == allows_if_settled(records, stage, today, today.day_number() + wait)
+        == (clear_within(unsoaked, wait)
+          and allows_if_settled(records, stage, today, today.day_number() + wait))
     }
   }
 
-  var found = for_gaps(records.usage, stage.log_days(), today)
+  var found = List<Blocker>()
   teams = records.teams()
   for at, team in teams {
     invariant every wait: Size {
-      lapse_within(found, wait)
-        == (has_no_gap(records.usage, today.day_number() + wait - stage.log_days(), today)
-          and every done in teams[..at] {
-            team_allows(records, stage, done, today.day_number() + wait)
-          })
+      lapse_within(found, wait) == every done in teams[..at] {
+        team_allows(records, stage, done, today.day_number() + wait)
+      }
     }
 
     invariant every blocker: Blocker {
       found.has(blocker)
         == (blocker.holds(records, stage, today)
-          and (blocker.team is not some(done) or teams[..at].has(done)))
+          and (blocker.team is some(done) and teams[..at].has(done)))
     }
 
     invariant if records.events.ends_by(today.day_number()) {
       every wait: Size {
-        clear_within(found, wait)
-          == (has_no_gap(records.usage, today.day_number() + wait - stage.log_days(), today)
-            and every done in teams[..at] {
-              settled_team_allows(records, stage, done, today, today.day_number() + wait)
-            })
+        clear_within(found, wait) == every done in teams[..at] {
+          settled_team_allows(records, stage, done, today, today.day_number() + wait)
+        }
       }
     }
 
     found += of_team(records, stage, team, today)
   }
 
-  found
+  for_gaps(records.usage, stage.log_days(), today) + unsoaked + found
+}
+
+// The first day on which these are all clear, if every action that they need is taken today.
+pub fn clear_on(found: [Blocker], today: Date) -> Date? {
+  today.plus_days(found.map(blocker => blocker.days_left).max() else 0)
+}
+
+// The number of the day after 9999-12-31.
+const after_calendar = 2_932_897
+
+// How a stage holds the later ones back today, given its outages and what holds it back itself.
+pub fn for_outage(history: History, held_by: [Blocker], today: Date) -> List<Blocker> {
+  soak_days = history.stage.soak_days else return []
+  if history.first_counted is some(held) {
+    days_left = soak_days - time.days_between(held, today)
+    reason: Reason = :soaking(history.stage.name, held)
+    return if days_left > 0 { [Blocker { team: none, reason, days_left }] } else { [] }
+  }
+
+  // A call today delays the next outage, but doesn't spoil one that was held today.
+  from = clear_on(held_by, today)
+  start = if history.counts_once_settled { today } else { from }
+  days_left = (start?.day_number() else after_calendar) + soak_days - today.day_number()
+  [Blocker { team: none, reason: :outage_owed(history.stage.name, from), days_left }]
 }
 
 spec fn Blocker.is_for_gap(self, usage: UsageLog, needed_days: Size, today: Date) -> Bool {

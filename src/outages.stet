@@ -25,6 +25,8 @@ pub data History {
   stage: Stage,
   outages: List<OutageStanding>,
   first_counted: Date?,  // The soak runs from this one, so a repeat doesn't restart it.
+  // Whether one was held today that would count if all that needs action were settled today.
+  counts_once_settled: Bool,
 }
 
 // Whether the stage is required, and hadn't soaked by this date.
@@ -41,15 +43,22 @@ pub fn judge(records: Records, today: Date) -> List<History> {
   clocks = records.teams().map(team => Clock { team, start: records.events.clock_start(team) })
   var histories = List<History>()
   for stage in records.plan.stages {
-    outages = days_held(records.events, stage).map(held => OutageStanding {
+    days = days_held(records.events, stage)
+    outages = days.map(held => OutageStanding {
       held,
       stage,
-      flaw: own_flaw(records, clocks, stage, held, today) else soak_flaw(histories, held),
+      flaw: team_flaw(records.events, clocks, stage, held)
+        else log_flaw(records.usage, clocks, stage, held, today)
+        else soak_flaw(histories, held),
       callers: clocks.map(clock => clock.team).filter(team => records.usage.has_call(team, held)),
     })
 
     first_counted = outages.filter(one => one.flaw is none).map(one => one.held).min()
-    histories.push(History { stage, outages, first_counted })
+    counts_once_settled = days.has(today)
+      and (stage.notice_days == 0 or clocks.all(clock => clock.had_run(stage.notice_days, today)))
+      and log_flaw(records.usage, clocks, stage, today, today) is none
+      and soak_flaw(histories, today) is none
+    histories.push(History { stage, outages, first_counted, counts_once_settled })
   }
 
   histories
@@ -65,16 +74,18 @@ fn days_held(events: Events, stage: Stage) -> List<Date> {
   Set.of(events.outages.filter(one => one.is_of(stage)).map(one => one.held)).keys()
 }
 
-// What's wrong with an outage, going by the teams and the usage log.
-fn own_flaw(records: Records, clocks: [Clock], stage: Stage, held: Date, today: Date) -> Flaw? {
+fn team_flaw(events: Events, clocks: [Clock], stage: Stage, held: Date) -> Flaw? {
   if clocks.first_where(clock => not clock.had_run(stage.notice_days, held)) is some(clock) {
     return :no_notice(clock.team)
   }
 
-  if first_objector(records.events, held) is some(team) { return :objection(team) }
-  if missing_day(records.usage, stage, held, today) is some(flaw) { return flaw }
+  :objection(try first_objector(events, held))
+}
+
+fn log_flaw(usage: UsageLog, clocks: [Clock], stage: Stage, held: Date, today: Date) -> Flaw? {
+  if missing_day(usage, stage, held, today) is some(flaw) { return flaw }
   caller = try clocks.first_where(clock => {
-    records.usage.has_call_in_days_before(clock.team, stage.quiet_days, held)
+    usage.has_call_in_days_before(clock.team, stage.quiet_days, held)
   })
 
   :not_quiet(caller.team)

@@ -42,6 +42,10 @@ fn describe_forecast(forecast: Forecast, today: Date) -> Text {
     :on(date) if date == today => "today"
     :on(date) => "{date}, if there are no more calls or gaps in the log"
     :if_settled(date) => "no date yet ({date} if all that needs action is settled today)"
+    :if_held(date) => {
+      assumed = "each outage is held when first permitted and all else is settled today"
+      "no date yet ({date} if {assumed})"
+    }
     :past_calendar => "no date before the year 10000"
   }
 }
@@ -66,9 +70,13 @@ fn blocker_row(blocker: Blocker, today: Date) -> List<Text> {
     :objection(raised, reason) => "objected on {raised}: {reason}"
     :extension(through) => "has an extension through {through}"
     :log_gap(logged_days) => describe_gap(today.plus_days(-logged_days - 1))
+    :soaking(stage, held) => "{stage} was held on {held}"
+    :outage_owed(stage, some(from)) => "{stage} can be held from {from}"
+    :outage_owed(stage, none) => "{stage} can't be held before the year 10000"
   }
 
-  ["  {blocker.team else "(usage log)"}", wait, why]
+  source = if blocker.reason is :log_gap(_) { "(usage log)" } else { "(trial outage)" }
+  ["  {blocker.team else source}", wait, why]
 }
 
 fn describe_gap(missing: Date?) -> Text {

@@ -83,6 +83,14 @@ test "both ends of the calendar are put into words" {
   expect report_on(records, 0).contains("Earliest removal:  no date before the year 10000\n")
 }
 
+test "an outage that's owed beyond the calendar has no date" {
+  var records = ads_records("x")
+  records.plan.stages[2].soak_days = 3_000_000
+  records.plan.stages.insert(3, Stage { ..records.plan.stages[2], name: "blackout" })
+  expect report_on(records, 1)
+    .contains("needs action  blackout can't be held before the year 10000\n")
+}
+
 test "outages are listed once each, by date and then in the plan's order" {
   var records = ads_records("x....x?.x")
   records.plan.stages.insert(3, Stage { ..records.plan.stages[2], name: "blackout", quiet_days: 1 })

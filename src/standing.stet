@@ -2,7 +2,7 @@
 import time { Date, DayNumber }
 import ./blockers { Blocker, allows, allows_if_settled, clear_within, lapse_within }
 import ./events { is_by }
-import ./outages { OutageStanding }
+import ./outages { History, OutageStanding }
 import ./plan { Name, Stage, Team }
 import ./records { Records, UnknownStage, is_in_name_order }
 import ./usage { Return }
@@ -22,12 +22,13 @@ pub data Standing {
 pub type Forecast =
   | on(Date)          // Waiting is enough.
   | if_settled(Date)  // Only if all that needs action, such as an objection, is settled today.
+  | if_held(Date)     // Only if, as well, each owed outage is held when it's first permitted.
   | past_calendar     // After 9999-12-31, as with an extension that's meant to last forever.
 
-// Whether it has a date, of either kind, that's no later than the day with this number.
+// Whether it has a date, of any kind, that's no later than the day with this number.
 pub spec fn Forecast.is_by(self, day: Int) -> Bool {
   match self {
-    :on(date) | :if_settled(date) => date.day_number() <= day
+    :on(date) | :if_settled(date) | :if_held(date) => date.day_number() <= day
     :past_calendar => false
   }
 }
@@ -181,11 +182,7 @@ pub fn assess(records: Records, today: Date) -> Standing {
   records.check_outages()
 
   histories = outages.judge(records, today)
-  stages = records.plan.stages.map(stage => StageStanding {
-    stage,
-    blockers: blockers.of_stage(records, stage, today),
-  })
-
+  stages = stage_standings(records, histories, today)
   prove stages[0].blockers.is_empty()
   furthest = stages.find_last_where(one => one.blockers.is_empty())
     else panic("nothing holds an announcement back")
@@ -216,6 +213,17 @@ pub fn assess(records: Records, today: Date) -> Standing {
   }
 }
 
+fn stage_standings(records: Records, histories: [History], today: Date) -> List<StageStanding> {
+  var stages = List<StageStanding>(), unsoaked = List<Blocker>()
+  for history in histories {
+    held_by = blockers.of_stage(records, history.stage, unsoaked, today)
+    unsoaked += blockers.for_outage(history, held_by, today)
+    stages.push(StageStanding { stage: history.stage, blockers: held_by })
+  }
+
+  stages
+}
+
 fn forecast(held_by: [Blocker], today: Date) -> Forecast {
   claim every day: DayNumber {
     if day >= today.day_number() {
@@ -229,8 +237,8 @@ fn forecast(held_by: [Blocker], today: Date) -> Forecast {
       == (day >= today.day_number() and clear_within(held_by, day - today.day_number()))
   }
 
-  wait = held_by.map(blocker => blocker.days_left).max() else 0
-  date = today.plus_days(wait) else return :past_calendar
+  date = blockers.clear_on(held_by, today) else return :past_calendar
+  if held_by.any(blocker => blocker.reason is :outage_owed(_, _)) { return :if_held(date) }
   if held_by.any(blocker => blocker.reason.needs_action()) { :if_settled(date) } else { :on(date) }
 }
 

@@ -1,5 +1,6 @@
-import ./events { Events, Extension, Notice, Objection }
+import ./events { Events, Extension, Notice, Objection, Outage }
 import ./helpers { ads_records, day }
+import ./plan { Soak }
 
 fn stage_on(records: Records, today: Int) -> Text {
   assess(records.as_of(day(today)), day(today)).permitted.name
@@ -78,5 +79,44 @@ test "an extension to the calendar's last day leaves no date" {
   records.events.extensions.push(Extension { team: "ads", granted: day(1), through: day(30) })
   expect removal_seen_from(records, 10) == :on(day(31))
   records.events.extensions[0].through = Date.of(9999, 12, 31) else panic("that's a date")
+  expect removal_seen_from(records, 10) == :past_calendar
+}
+
+// The brownout is required, and needs 2 quiet days.
+fn required_records(days: Str, soak_days: Soak) -> Records {
+  var records = ads_records(days)
+  records.plan.stages[2].quiet_days = 2
+  records.plan.stages[2].soak_days = soak_days
+  records
+}
+
+test "a required outage holds removal back until it has been held and has soaked" {
+  var records = required_records("x............", 5)
+  expect stage_on(records, 13) == "brownout"
+  expect removal_seen_from(records, 13) == :if_held(day(18))
+  expect assess(records, day(13)).holdouts == []
+
+  records.events.outages = [8, 6].map(on => Outage { stage: "brownout", held: day(on) })
+  expect [10, 11].map(today => stage_on(records, today)) == ["brownout", "removed"]
+  expect removal_seen_from(records.as_of(day(9)), 9) == :on(day(11))
+}
+
+test "the date allows for settling an objection to an outage that was held today" {
+  var records = required_records("x.........x", 20)
+  records.events.objections.push(Objection { team: "ads", raised: day(1), reason: "too slow" })
+  expect removal_seen_from(records, 10) == :if_held(day(33))
+
+  // Today's call puts a new outage off until day 13, but this one can still count.
+  records.events.outages.push(Outage { stage: "brownout", held: day(10) })
+  expect assess(records, day(10)).stages[3].blockers[0]
+    == Blocker { team: none, reason: :outage_owed("brownout", day(13)), days_left: 20 }
+  expect removal_seen_from(records, 10) == :if_held(day(30))
+  records.events.objections[0].resolved = day(10)
+  expect removal_seen_from(records, 10) == :on(day(30))
+}
+
+test "soaks that add up to more than an Int holds leave no date" {
+  var records = required_records("x.........", 1 << 56)
+  for _ in 0..200 { records.plan.stages.insert(2, copy records.plan.stages[2]) }
   expect removal_seen_from(records, 10) == :past_calendar
 }
