@@ -1,9 +1,11 @@
 // Compares the library with a slow model, which is written from the rules in NOTES.md and counts
 // days one at a time.
 import random { Rng }
-import ./events { Events, Extension, Notice, Objection, Replacement }
+import ./blockers { Blocker }
+import ./events { Events, Extension, Notice, Objection, Outage, Replacement }
 import ./helpers { day }
-import ./plan { Kind, Plan, QuietSpell, Stage }
+import ./outages { Flaw, OutageStanding }
+import ./plan { Kind, Plan, QuietSpell, Stage, Team }
 import ./records { Records }
 import ./standing { Forecast, Standing, TeamStanding, assess }
 import ./usage { Return, UsageLog }
@@ -28,6 +30,8 @@ data World {
   releases: List<Release> = [],
   disputes: List<Dispute> = [],
   grants: List<Grant> = [],
+  outages: List<(Int, Int)> = [],   // Each is a stage's position and a day.
+  supposed: List<(Int, Int)> = [],  // The outages that a forecast supposes will be held.
 }
 
 const last_day = 15
@@ -54,6 +58,7 @@ fn World.has_entry(self, on: Int) -> Bool {
     or @releases.any(one => one.out == on or one.withdrawn == on)
     or @disputes.any(one => one.raised == on or one.resolved == on)
     or @grants.any(one => one.granted == on)
+    or @outages.any(((_, held)) => held == on)
 }
 
 fn World.is_told(self, who: Who, on: Int) -> Bool {
@@ -114,29 +119,135 @@ fn World.holdouts(self, stage: Stage, on: Int) -> List<Who> {
   @teams().filter(who => @holds_back(who, stage, on))
 }
 
-// Goes through the stages until one is held back, and returns how many it passed.
-fn World.stages_reached(self, on: Int) -> Int {
-  @stages.find_where(stage => @has_gap(stage, on) or not @holdouts(stage, on).is_empty())
-    else @stages.size
+fn World.was_held(self, at: Int, on: Int) -> Bool {
+  (@has_happened(on) and @outages.has((at, on))) or @supposed.has((at, on))
 }
 
-// Lets quiet days go by until removal is permitted. No wait in these worlds is as long as 30 days.
-fn World.first_removal(self) -> Int? {
-  for on in @today..@today + 30 {
-    if @stages_reached(on) == @stages.size { return on }
+fn World.had_objected(self, who: Who, on: Int) -> Bool {
+  @disputes.any(one => {
+    one.who == who
+      and @has_happened(one.raised)
+      and one.raised < on
+      and not (@has_happened(one.resolved) and one.resolved is some(end) and end <= on)
+  })
+}
+
+// Why an outage of the stage at this position, on this day, wouldn't count.
+fn World.flaw(self, at: Int, on: Int) -> Flaw? {
+  stage = @stages[at]
+  teams = @teams()
+  for who in teams {
+    if not @has_clock(who, on - stage.notice_days) { return :no_notice(who.name) }
+  }
+
+  for who in teams {
+    if @had_objected(who, on) { return :objection(who.name) }
+  }
+
+  for past in [on, on - 1] + List.filled_by(stage.quiet_days, back => on - 1 - back) {
+    if not @is_logged(past) { return :missing_day(day(past)) }
+  }
+
+  for who in teams {
+    if @quiet_before(who, on) < stage.quiet_days { return :not_quiet(who.name) }
+  }
+
+  :not_soaked(@stages[try @unsoaked_before(at, on).first()].name)
+}
+
+// The day of the stage's first outage that counts, looking no further than `last`.
+fn World.first_counted(self, at: Int, last: Int) -> Int? {
+  for on in 0..=last {
+    if @was_held(at, on) and @flaw(at, on) is none { return on }
   }
 
   none
 }
 
-fn World.forecast(self) -> Forecast {
-  if @first_removal() is some(on) { return :on(day(on)) }
+// The positions of the required stages before this one that haven't soaked by this day.
+fn World.unsoaked_before(self, at: Int, on: Int) -> List<Int> {
+  List.filled_by(at, earlier => earlier).filter(earlier => {
+    @stages[earlier].soak_days is some(days) and @first_counted(earlier, on - days) is none
+  })
+}
 
+fn World.is_owed(self, at: Int) -> Bool {
+  @stages[at].soak_days is not none and @first_counted(at, @today) is none
+}
+
+// Goes through the stages until one is held back, and returns how many it passed.
+fn World.stages_reached(self, on: Int) -> Int {
+  for at, stage in @stages {
+    if @has_gap(stage, on) or not @holdouts(stage, on).is_empty() { return at }
+    if not @unsoaked_before(at, on).is_empty() { return at }
+  }
+
+  @stages.size
+}
+
+// Lets quiet days go by until a stage is permitted. No wait in these worlds is as long as 30 days.
+fn World.first_permitted(self, at: Int) -> Int? {
+  for on in @today..@today + 30 {
+    if @stages_reached(on) > at { return on }
+  }
+
+  none
+}
+
+fn World.waits_for(self, at: Int) -> Int {
+  @first_permitted(at) else panic("nothing is left but to wait")
+}
+
+// The world in which all is settled today, and each owed outage is held when it's first permitted.
+fn World.settled(self) -> World {
   var settled = copy self
   settled.releases.push(Release { who: none, out: @today, withdrawn: none })
   for who in @teams() { settled.notices.push((who, @today)) }
-  for edit one in settled.disputes { one.resolved = @today }
-  :if_settled(day(settled.first_removal() else panic("nothing is left but to wait")))
+  for edit one in settled.disputes { one.resolved = min(one.resolved else @today, @today) }
+  for at in 0..@stages.size {
+    if @is_owed(at) { settled.supposed.push((at, settled.waits_for(at))) }
+  }
+
+  settled
+}
+
+fn World.forecast(self) -> Forecast {
+  removal = @stages.size - 1
+  if @unsoaked_before(removal, @today).any(at => @is_owed(at)) {
+    return :if_held(day(@settled().waits_for(removal)))
+  }
+
+  if @first_permitted(removal) is some(on) { return :on(day(on)) }
+  :if_settled(day(@settled().waits_for(removal)))
+}
+
+// How the stage at this position, which hasn't soaked, blocks the later ones.
+fn World.outage_blocker(self, at: Int) -> Blocker {
+  stage = @stages[at]
+  settled = @settled()
+  start = settled.first_counted(at, @today + 30) else panic("one that's permitted counts")
+  Blocker {
+    team: none,
+    reason: if @is_owed(at) {
+      :outage_owed(stage.name, day(settled.waits_for(at)))
+    } else {
+      :soaking(stage.name, day(start))
+    },
+    days_left: start + (stage.soak_days else panic("it's required")) - @today,
+  }
+}
+
+fn World.outage_rows(self) -> List<OutageStanding> {
+  var rows = List<OutageStanding>()
+  for on in 0..=@today {
+    for at, stage in @stages {
+      if not @was_held(at, on) { continue }
+      callers: List<Team> = Who.all.filter(who => @called(who, on)).map(who => who.name)
+      rows.push(OutageStanding { held: day(on), stage, flaw: @flaw(at, on), callers })
+    }
+  }
+
+  rows
 }
 
 fn World.returns(self, who: Who) -> List<Return> {
@@ -195,6 +306,7 @@ fn World.records(self) -> Records {
     extensions: @grants.map(one => {
       Extension { team: one.who.name, granted: day(one.granted), through: day(one.through) }
     }),
+    outages: @outages.map(((at, on)) => Outage { stage: @stages[at].name, held: day(on) }),
   }
 
   Records { plan, events: logs, usage }
@@ -268,6 +380,40 @@ fn random_world(seed: u64) -> World {
   world
 }
 
+// Such a world with one more trial outage stage. Most of them are required, and most were held.
+fn random_trials(seed: u64) -> World {
+  var world = random_world(seed), rng = random.new(~seed)
+  removal = world.stages.size - 1
+  like = copy world.stages[removal - rng.below(2)]
+  world.stages.insert(removal, Stage { ..like, name: "last trial", kind: :trial_outage })
+  for at, edit stage in world.stages {
+    if stage.kind != :trial_outage { continue }
+    if rng.below(4) > 0 { stage.soak_days = 1 + rng.below(4) }
+    for _ in 0..rng.below(6) { world.outages.push((at, rng.below(last_day + 1))) }
+    if rng.below(3) == 0 { world.outages.push((at, world.today)) }
+  }
+
+  rng.shuffle(edit world.outages)
+
+  // Otherwise few outages would get past the rule on notice.
+  if rng.below(3) > 0 {
+    world.releases.push(Release { who: none, out: 0, withdrawn: none })
+    for who in world.teams() { world.notices.push((who, 0)) }
+  }
+
+  // This is an outage that's going on, which may have turned a call away and drawn an objection.
+  if rng.below(3) == 0 {
+    for who in world.teams().first_items(1) {
+      world.logged.push(world.today)
+      world.calls.push((who, world.today))
+      raised = max(world.today - rng.below(2), 0)
+      world.disputes.push(Dispute { who, raised, resolved: none })
+    }
+  }
+
+  world
+}
+
 fn checked_standing(world: World) -> Standing {
   whole = world.records()
   today = day(world.today)
@@ -283,11 +429,17 @@ fn checked_standing(world: World) -> Standing {
   expect found.earliest_removal == world.forecast()
   expect found.teams == world.teams().map(who => world.team_row(who))
   expect found.stages.map(one => one.stage) == world.stages
-  for one in found.stages {
+  expect found.outages == world.outage_rows()
+  for at, one in found.stages {
     holdouts: List<Text> = world.holdouts(one.stage, world.today).map(who => who.name)
     expect Set.of(one.blockers.filter_map(blocker => blocker.team)).keys() == holdouts
-    expect one.blockers.any(blocker => blocker.team is none)
-      == world.has_gap(one.stage, world.today)
+
+    // Any gap comes first, then the outages, and then only teams.
+    gaps = if world.has_gap(one.stage, world.today) { 1 } else { 0 }
+    unsoaked = world.unsoaked_before(at, world.today).map(earlier => world.outage_blocker(earlier))
+    expect one.blockers[..gaps].all(gap => gap.team is none and gap.reason is :log_gap(_))
+    expect one.blockers[gaps..gaps + unsoaked.size] == unsoaked
+    expect one.blockers[gaps + unsoaked.size..].all(blocker => blocker.team is not none)
     if one.stage.kind == :removal { expect found.holdouts == holdouts }
   }
 
@@ -355,13 +507,77 @@ test "the standing matches the model, in every situation" {
   expect Situation.all.filter(situation => seen[Int(situation)] < 50) == []
 }
 
+type TrialSituation =
+  | no_notice
+  | objection
+  | missing_day
+  | not_quiet
+  | not_soaked
+  | counted_despite_call
+  | firm_soak
+  | conditional_soak
+  | several_owed
+  | counts_once_settled
+  | removed_after_soak
+
+fn TrialSituation.is_in(self, found: Standing) -> Bool {
+  held_by = found.stages[found.stages.size - 1].blockers
+  is_soaking = held_by.any(one => one.reason is :soaking(_, _))
+  match self {
+    :no_notice => found.outages.any(one => one.flaw is some(:no_notice(_)))
+    :objection => found.outages.any(one => one.flaw is some(:objection(_)))
+    :missing_day => found.outages.any(one => one.flaw is some(:missing_day(_)))
+    :not_quiet => found.outages.any(one => one.flaw is some(:not_quiet(_)))
+    :not_soaked => found.outages.any(one => one.flaw is some(:not_soaked(_)))
+    :counted_despite_call => found.outages.any(one => one.flaw is none and one.callers != [])
+    :firm_soak => is_soaking and found.earliest_removal is :on(_)
+    :conditional_soak => is_soaking and found.earliest_removal is :if_settled(_)
+    :several_owed => held_by.count(one => one.reason is :outage_owed(_, _)) > 1
+    :counts_once_settled => held_by.any(one => {
+      one.reason is :outage_owed(_, some(from))
+        and found.today.plus_days(one.days_left) is some(soaked)
+        and soaked <= from  // So the soak is taken from today's outage, and not from the next.
+    })
+    :removed_after_soak => held_by == [] and found.stages.any(one => one.stage.soak_days != none)
+  }
+}
+
+test "the standing matches the model when outages are held and required" {
+  var seen = List.filled(TrialSituation.all.size, 0)
+  for seed in 0..8000 {
+    found = checked_standing(random_trials(u64(seed)))
+    for situation in TrialSituation.all {
+      if situation.is_in(found) { seen[Int(situation)] += 1 }
+    }
+  }
+
+  expect TrialSituation.all.filter(situation => seen[Int(situation)] < 50) == []
+}
+
 // `stet test --for` gives this one new worlds.
 test "the standing matches the model, for any seed" (seed: u64) {
   _ = checked_standing(random_world(seed))
+  _ = checked_standing(random_trials(seed))
 }
+
+test "losing a day from the log never makes an outage count" (seed: u64) {
+  var world = random_trials(seed)
+  world.planned = world.teams()  // Otherwise a team could be lost along with its only call.
+  whole = world.standing()
+  for lost in 0..=world.today {
+    var trimmed = copy world
+    trimmed.logged.retain(on => on != lost)
+    trimmed.calls.retain(((_, on)) => on != lost)
+    for at, outage in trimmed.standing().outages {
+      expect outage.flaw is not none or whole.outages[at].flaw is none
+    }
+  }
+}
+
+fn World.standing(self) -> Standing { assess(@records().as_of(day(@today)), day(@today)) }
 
 // A varied standing, for the report's tests.
 pub fn random_standing(seed: u64) -> Standing {
-  world = random_world(seed)
-  assess(world.records().as_of(day(world.today)), day(world.today))
+  world = if seed % 2 == 0 { random_world(seed) } else { random_trials(seed) }
+  world.standing()
 }

@@ -140,7 +140,11 @@ test "the report numbers the stage, and lists the next one's blockers and remova
     is_listed = at == permitted + 1 or one.stage.kind == :removal
     expect lines.size == if is_listed { one.blockers.size } else { 0 }
     for row, line in lines {
-      expect line.starts_with(one.blockers[row].team else "(usage log)")
+      blocker = one.blockers[row]
+      is_outage = blocker.reason is :soaking(_, _) | :outage_owed(_, _)
+      expect line.starts_with(
+        blocker.team else if is_outage { "(trial outage)" } else { "(usage log)" }
+      )
     }
   }
 }
