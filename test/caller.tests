@@ -3,8 +3,9 @@ import csv
 import json
 import time { Date }
 import retirement {
-  Blocker, Events, Extension, Forecast, FutureEntry, Kind, Notice, Objection, Plan, Reason, Records,
-  Replacement, Return, Stage, StageStanding, Standing, Team, TeamStanding, UsageLog, assess,
+  Blocker, Events, Extension, Flaw, Forecast, FutureEntry, Kind, Notice, Objection, Outage,
+  OutageStanding, Plan, Reason, Records, Replacement, Return, Stage, StageStanding, Standing, Team,
+  TeamStanding, UnknownStage, UsageLog, assess,
 }
 
 const plan_json: Str = embed "../example/plan.json"
@@ -84,6 +85,35 @@ test "a caller builds records from values, rewinds them, and reads the whole sta
   }
 }
 
+test "a caller requires an outage, records it, and reads how it stands" {
+  var records = from_values().as_of(january(5))
+  required = Stage { ..outage, soak_days: 30 }
+  records.plan.stages[1] = required
+  records.events.objections = []
+  records.events.outages = [Outage { stage: "outage", held: january(3) }]
+  owed = assess(records, january(5))
+  expect owed.outages == [
+    OutageStanding { held: january(3), stage: required, flaw: Flaw.no_notice(ads), callers: [ads] },
+  ]
+  expect owed.stages[2].blockers[1]
+    == Blocker { team: none, reason: :outage_owed("outage", january(6)), days_left: 31 }
+  expect owed.earliest_removal is :if_held(date) and date == january(6).plus_days(30)
+
+  records.usage.add_day(january(4))
+  records.events.outages.push(Outage { stage: "outage", held: january(5) })
+  soaking = assess(records, january(5))
+  expect soaking.outages[1].flaw is none
+  expect soaking.stages[2].blockers[0]
+    == Blocker { team: none, reason: :soaking("outage", january(5)), days_left: 30 }
+}
+
+test "a caller can tell that an outage's stage is unknown, even before it rewinds" {
+  var records = from_values()
+  records.events.outages = [Outage { stage: "removed", held: january(6) }]
+  expect records.check_outages() fails UnknownStage { name: "removed" }
+  expect assess(records, january(8)) fails UnknownStage { name: "removed" }
+}
+
 test "a caller gets the command's report from the three texts" {
   records = Records {
     plan: retirement.parse_plan(plan_json),
@@ -110,6 +140,7 @@ test "a caller can check a value before it builds with it" {
   expect Team.of("ads ") is none
   expect retirement.Name.of("") is none
   expect retirement.QuietSpell.of(0) is none
+  expect retirement.Soak.of(0) is none
   expect retirement.Stages.of([announced, outage]) is none
 
   withdrawn = from_values().events.replacements[0]

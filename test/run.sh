@@ -40,3 +40,16 @@ expect_line 'Permitted stage:   outage (2 of 3)'
 expect_line 'Earliest removal:  2027-01-25, if there are no more calls or gaps in the log'
 expect_line 'Held open by:      team7'
 expect_line '  team7  on 2026-12-25, after 54 days'
+
+# The outage is now required, and was held every day. Only those from December 2026 were quiet.
+sed 's/"notice_days": 30/&, "quiet_days": 30, "soak_days": 60/' plan.json > required.json
+awk -F, 'NR > 1 && $2 == "team0" {
+  printf "%s{\"stage\": \"outage\", \"held\": \"%s\"}", (NR > 2 ? "," : ""), $1
+}' usage.csv > outages
+{ printf '{"outages": [%s], ' "$(cat outages)"; cut -c 2- events.json; } > held.json
+
+"$PROGRAM" required.json held.json usage.csv --today 2027-01-01 > out
+expect_line 'Earliest removal:  2027-01-30, if there are no more calls or gaps in the log'
+expect_line '  (trial outage)  29 days left  outage was held on 2026-12-01'
+[ "$(grep -c '  outage  counts ' out)" = 25 ]
+[ "$(grep -c "  outage  doesn't count: " out)" = 1071 ]
