@@ -1,7 +1,7 @@
 // What holds a stage back. Each rule has a function, and a spec that says on which days it's met.
 import time { Date, DayNumber }
-import ./events { Events }
-import ./outages { History }
+import ./events { Events, is_by }
+import ./outages { History, counted_by, soaked_before, would_count_today }
 import ./plan { Name, Stage, Team }
 import ./records { Records }
 import ./usage { UsageLog }
@@ -71,8 +71,8 @@ spec fn has_no_extension(events: Events, team: Team, day: Int) -> Bool {
   }
 }
 
-// Whether the stage is free on the day with this number, if nobody calls again and every day from
-// today on gets logged.
+// Whether the log and the teams leave the stage free on the day with this number, if nobody calls
+// again and every day from today on gets logged.
 pub spec fn allows(records: Records, stage: Stage, today: Date, day: Int) -> Bool {
   has_no_gap(records.usage, day - stage.log_days(), today) and every team: Team {
     not records.names(team) or team_allows(records, stage, team, day)
@@ -99,13 +99,57 @@ spec fn settled_team_allows(
     and (stage.kind != :removal or has_no_extension(records.events, team, day))
 }
 
+// Whether the stage at this position is permitted on the day with this number, on the terms of
+// `allows`, if no more outages are held.
+pub spec fn permits(records: Records, at: Int, today: Date, day: Int) -> Bool {
+  records.plan.stages.get(at) is some(stage)
+    and allows(records, stage, today, day)
+    and soaked_before(records, at, today, day)
+}
+
+// The same, if all is settled today and each owed outage is held when it's first permitted.
+pub spec fn would_permit(records: Records, at: Int, today: Date, day: Int) -> Bool {
+  records.plan.stages.get(at) is some(stage)
+    and allows_if_settled(records, stage, today, day)
+    and every earlier in 0..at { would_soak(records, earlier, today, day) }
+}
+
+// Whether, on those terms, the stage at this position isn't required or has soaked by that day.
+pub spec fn would_soak(records: Records, at: Int, today: Date, day: Int) -> Bool {
+  opaque
+
+  decreases at
+
+  stage = records.plan.stages.get(at) else return true
+  days = stage.soak_days else return true
+  start = day - days
+  counted_by(records, at, today, start)
+    or (start >= today.day_number() and would_count_today(records, at, today))
+    or (start >= today.day_number()
+      and allows_if_settled(records, stage, today, start)
+      and every earlier in 0..at { would_soak(records, earlier, today, start) })
+}
+
+// Whether the stage at this position is required, and has no outage that counts.
+pub spec fn is_owed(records: Records, at: Int, today: Date) -> Bool {
+  records.plan.stages.get(at)?.soak_days is not none
+    and not counted_by(records, at, today, today.day_number())
+}
+
 spec fn has_no_gap(usage: UsageLog, first: Int, today: Date) -> Bool {
   every day in first..today.day_number() { usage.is_logged(day) }
 }
 
-// Whether the blocker really holds the stage back today: the records bear out its reason, and its
-// days left are exact. This names the kinds of stage itself, so that it also checks their table
-// and `Stage.log_days`.
+// Whether the blocker really holds the stage at this position back today: the records bear out its
+// reason, and its days left are exact.
+pub spec fn Blocker.blocks(self, records: Records, at: Int, today: Date) -> Bool {
+  records.plan.stages.get(at) is some(stage)
+    and (@holds(records, stage, today)
+      or any earlier in 0..at { @is_for_outage(records, earlier, today) })
+}
+
+// The same, for a team's blocker or a gap. This names the kinds of stage itself, so that it also
+// checks their table and `Stage.log_days`.
 pub spec fn Blocker.holds(self, records: Records, stage: Stage, today: Date) -> Bool {
   match @team {
     some(team) => records.names(team) and @is_against(team, records, stage, today)
@@ -179,11 +223,48 @@ pub fn of_stage(records: Records, stage: Stage, unsoaked: [Blocker], today: Date
 
 // The first day on which these are all clear, if every action that they need is taken today.
 pub fn clear_on(found: [Blocker], today: Date) -> Date? {
+  claim every day: DayNumber {
+    is_by(result, day)
+      == (day >= today.day_number() and clear_within(found, day - today.day_number()))
+  }
+
   today.plus_days(found.map(blocker => blocker.days_left).max() else 0)
 }
 
 // The number of the day after 9999-12-31.
 const after_calendar = 2_932_897
+
+// Whether it's for the required stage at this position, which hasn't soaked.
+pub spec fn Blocker.is_for_outage(self, records: Records, at: Int, today: Date) -> Bool {
+  stage = records.plan.stages.get(at) else return false
+  days = stage.soak_days else return false
+  now = today.day_number()
+  @team is none and match @reason {
+    :soaking(name, held) => name == stage.name
+      and counted_by(records, at, today, held.day_number())
+      and not counted_by(records, at, today, held.day_number() - 1)
+      and @clears_on(held.day_number() + days, today)
+    :outage_owed(name, from) => name == stage.name
+      and is_owed(records, at, today)
+      and is_first_permitted(from, records, at, today)
+      and @clears_on(
+        days
+          + if would_count_today(records, at, today) {
+            now
+          } else {
+            from?.day_number() else after_calendar
+          },
+        today,
+      )
+    else => false
+  }
+}
+
+pub spec fn is_first_permitted(from: Date?, records: Records, at: Int, today: Date) -> Bool {
+  every day: DayNumber {
+    is_by(from, day) == (day >= today.day_number() and would_permit(records, at, today, day))
+  }
+}
 
 // How a stage holds the later ones back today, given its outages and what holds it back itself.
 pub fn for_outage(history: History, held_by: [Blocker], today: Date) -> List<Blocker> {
@@ -388,11 +469,11 @@ fn for_extensions(events: Events, team: Team, today: Date) -> List<Blocker> {
   if days_left > 0 { [Blocker { team, reason: :extension(through), days_left }] } else { [] }
 }
 
-// No stage is skipped: while one is allowed, so is each one before it.
+// No stage is skipped: while one is permitted, so is each one before it.
 pub proof fn stages_come_in_order(records: Records, today: Date, earlier: Size, later: Size) {
   require earlier < later < records.plan.stages.size
 
-  claim if allows(records, records.plan.stages[later], today, today.day_number()) {
-    allows(records, records.plan.stages[earlier], today, today.day_number())
+  claim if permits(records, later, today, today.day_number()) {
+    permits(records, earlier, today, today.day_number())
   }
 }

@@ -1,6 +1,8 @@
 // The library's entry point: `assess` folds a feature's records into its standing on one day.
+part proofs/standing
+
 import time { Date, DayNumber }
-import ./blockers { Blocker, allows, allows_if_settled, clear_within, lapse_within }
+import ./blockers { Blocker, clear_within, is_owed, lapse_within, permits, would_permit }
 import ./events { is_by }
 import ./outages { History, OutageStanding }
 import ./plan { Name, Stage, Team }
@@ -51,6 +53,7 @@ pub data FutureEntry { date: Date }
 
 pub fn assess(records: Records, today: Date) -> Standing {
   spec now = today.day_number()
+  spec last = records.plan.stages.size - 1
 
   claim never panics
 
@@ -75,18 +78,18 @@ pub fn assess(records: Records, today: Date) -> Standing {
   claim if succeeds {
     any at in 0..records.plan.stages.size {
       result.permitted == records.plan.stages[at]
-        and allows(records, result.permitted, today, now)
+        and permits(records, at, today, now)
         and every later in at + 1..records.plan.stages.size {
-          not allows(records, records.plan.stages[later], today, now)
+          not permits(records, later, today, now)
         }
     }
   }
 
   // **The blockers** of each stage in the plan are all that hold it back, and nothing else.
   claim if succeeds {
-    result.stages.map(one => one.stage) == records.plan.stages and every one in result.stages {
+    result.stages.map(one => one.stage) == records.plan.stages and every at, one in result.stages {
       every blocker: Blocker {
-        one.blockers.has(blocker) == blocker.holds(records, one.stage, today)
+        one.blockers.has(blocker) == blocker.blocks(records, at, today)
       }
     }
   }
@@ -98,7 +101,7 @@ pub fn assess(records: Records, today: Date) -> Standing {
       and result.permitted == result.stages[reached - 1].stage
       and every at, one in result.stages {
         one.blockers.is_empty() == (at < reached)
-          and allows(records, one.stage, today, now) == (at < reached)
+          and permits(records, at, today, now) == (at < reached)
       }
   }
 
@@ -119,23 +122,40 @@ pub fn assess(records: Records, today: Date) -> Standing {
       and every row in result.teams { row.is_true_of(records, today) }
   }
 
+  // **The outages** that are listed are those on record, each with the right verdict and callers.
+  claim if succeeds {
+    every one in result.outages {
+      any at in 0..records.plan.stages.size { one.is_true_of(records, at, today) }
+    }
+  }
+
+  claim if succeeds {
+    every outage in records.events.outages {
+      any one in result.outages { one.stage.name == outage.stage and one.held == outage.held }
+    }
+  }
+
   // **The earliest removal date** is the first day that the rules allow.
   claim if succeeds {
     every day: DayNumber {
       if day >= now {
-        allows(records, records.plan.removal(), today, day)
+        permits(records, last, today, day)
           == (result.earliest_removal is :on(first) and first.day_number() <= day)
       }
     }
   }
 
-  // **The conditional date** is the first day that they'd allow if all were settled today. No date
-  // is in the past.
+  // **The conditional date** is the first day that they'd allow if all were settled today, and each
+  // owed outage held when first permitted. No date is in the past.
   claim if succeeds {
     every day: DayNumber {
-      result.earliest_removal.is_by(day)
-        == (day >= now and allows_if_settled(records, records.plan.removal(), today, day))
+      result.earliest_removal.is_by(day) == (day >= now and would_permit(records, last, today, day))
     }
+  }
+
+  // The date says that it depends on an outage exactly when one is owed.
+  claim if succeeds and result.earliest_removal != :past_calendar {
+    (result.earliest_removal is :if_held(_)) == any at in 0..last { is_owed(records, at, today) }
   }
 
   // The harms that must never happen, stated on the logs themselves.
@@ -178,6 +198,38 @@ pub fn assess(records: Records, today: Date) -> Standing {
     }
   }
 
+  // No stage is reached by skipping a required outage, or by cutting its soak short.
+  claim if succeeds {
+    every later, one in result.stages {
+      every stage in records.plan.stages[..later] {
+        if one.blockers.is_empty() and stage.soak_days is some(days) {
+          any row in result.outages {
+            row.stage == stage and row.flaw is none and row.held.day_number() + days <= now
+          }
+        }
+      }
+    }
+  }
+
+  // An outage doesn't count if it could have taken a team by surprise, or the log can't show whom
+  // it hit and who was still calling before it.
+  claim if succeeds {
+    every row in result.outages {
+      held = row.held.day_number()
+      if row.flaw is none {
+        every team: Team {
+          if records.names(team) {
+            records.events.was_told_by(team, held - row.stage.notice_days)
+              and records.events.had_replacement_by(team, held - row.stage.notice_days)
+          }
+        }
+          and (held == now or records.usage.is_logged(held))
+          and records.usage.is_logged(held - 1)
+          and every day in held - row.stage.quiet_days..held { records.usage.is_logged(day) }
+      }
+    }
+  }
+
   if records.latest_entry() is some(date) and date > today { fail FutureEntry { date } }
   records.check_outages()
 
@@ -199,6 +251,9 @@ pub fn assess(records: Records, today: Date) -> Standing {
   prove every extension in records.events.extensions { records.names(extension.team) }
   prove every objection in records.events.objections { records.names(objection.team) }
 
+  held = outages.by_date(histories)
+  proof outages.all_are_listed(held, histories, records, today)
+
   teams = records.teams()
   removal = records.plan.removal()
   Standing {
@@ -209,15 +264,31 @@ pub fn assess(records: Records, today: Date) -> Standing {
     holdouts: teams.filter(team => not blockers.of_team(records, removal, team, today).is_empty()),
     stages,
     teams: teams.map(team => team_standing(records, team, today)),
-    outages: outages.by_date(histories),
+    outages: held,
   }
 }
 
 fn stage_standings(records: Records, histories: [History], today: Date) -> List<StageStanding> {
+  proved require records.events.ends_by(today.day_number())
+  proved require histories.size == records.plan.stages.size
+  proved require outages.are_true_of(histories, records, today)
+
+  claim result.map(one => one.stage) == records.plan.stages
+  claim every at, one in result { are_blockers_of(one.blockers, records, at, today) }
+
   var stages = List<StageStanding>(), unsoaked = List<Blocker>()
-  for history in histories {
+  for at, history in histories {
+    invariant stages.size == at and are_unsoaked_before(unsoaked, records, at, today)
+    invariant every done, one in stages {
+      one.stage == records.plan.stages[done] and are_blockers_of(one.blockers, records, done, today)
+    }
+
     held_by = blockers.of_stage(records, history.stage, unsoaked, today)
-    unsoaked += blockers.for_outage(history, held_by, today)
+    proof stage_is_held(held_by, unsoaked, records, at, today)
+    more = blockers.for_outage(history, held_by, today)
+    proof outage_holds(more, history, held_by, records, at, today)
+    proof unsoaked_grows(unsoaked, more, records, at, today)
+    unsoaked += more
     stages.push(StageStanding { stage: history.stage, blockers: held_by })
   }
 
@@ -236,6 +307,8 @@ fn forecast(held_by: [Blocker], today: Date) -> Forecast {
     result.is_by(day)
       == (day >= today.day_number() and clear_within(held_by, day - today.day_number()))
   }
+
+  claim if result != :past_calendar { (result is :if_held(_)) == owes_outage(held_by) }
 
   date = blockers.clear_on(held_by, today) else return :past_calendar
   if held_by.any(blocker => blocker.reason is :outage_owed(_, _)) { return :if_held(date) }

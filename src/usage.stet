@@ -73,13 +73,24 @@ pub fn UsageLog.logged_run(self, today: Date) -> Size {
 }
 
 pub fn UsageLog.has_call(self, team: Team, date: Date) -> Bool {
+  claim result == @called(team, date.day_number())
+
   @calls.get(team) is some(days) and days.has(date.day_number())
+}
+
+// Whether the team has no call from the day `first` until the one before `end`.
+pub spec fn UsageLog.has_no_call(self, team: Team, first: Int, end: Int) -> Bool {
+  every day: DayNumber { not @called(team, day) or day < first or day >= end }
 }
 
 // Whether the team called on any of this many days, counting back from the one before `end`.
 pub fn UsageLog.has_call_in_days_before(self, team: Team, count: Size, end: Date) -> Bool {
+  claim result == not @has_no_call(team, end.day_number() - count, end.day_number())
+
   days = @calls.get(team) else return false
   for day in end.day_number() - count..end.day_number() {
+    invariant @has_no_call(team, end.day_number() - count, day)
+
     if DayNumber.of(day) is some(number) and days.has(number) { return true }
   }
 
