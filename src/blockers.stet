@@ -345,6 +345,8 @@ pub fn of_team(records: Records, stage: Stage, team: Team, today: Date) -> List<
 
   // Each blocker still stands, so having none is the same as having no wait.
   prove found.is_empty() == lapse_within(found, 0)
+
+  // The prover can find this alone, but not steadily.
   prove lapse_within(found, 0) == team_allows(records, stage, team, today.day_number())
   found
 }

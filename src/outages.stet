@@ -177,6 +177,7 @@ pub fn judge(records: Records, today: Date) -> List<History> {
   clocks = clocks_of(records)
   var histories = List<History>()
   for at, stage in records.plan.stages {
+    // A stage is judged by the earlier stages alone, which are finished by now.
     invariant histories.size == at and are_true_of(histories, records, today)
 
     histories.push(history_of(records, clocks, histories, stage, today))
@@ -241,7 +242,6 @@ fn judge_one(
   claim result.held == held and result.stage == stage
   claim result.is_true_of(records, earlier.size, today)
 
-  proof soaks_as_judged(earlier, records, today, held)
   OutageStanding {
     held,
     stage,

@@ -69,6 +69,14 @@ pub fn Records.latest_entry(self) -> Date? {
     + @events.extensions.map(extension => extension.granted)
     + @events.outages.map(outage => outage.held)
     + @usage.logged.map(day => Date.from_day_number(day))
+
+  // Each kind of entry is among them. Without these steps, the proof is slow.
+  prove every notice in @events.notices { dates.has(notice.sent) }
+  prove every one in @events.replacements { dates.has(one.withdrawn else one.released) }
+  prove every one in @events.objections { dates.has(one.resolved else one.raised) }
+  prove every extension in @events.extensions { dates.has(extension.granted) }
+  prove every outage in @events.outages { dates.has(outage.held) }
+  prove every day in @usage.logged { dates.has(Date.from_day_number(day)) }
   dates.max()
 }
 

@@ -279,9 +279,6 @@ fn stage_standings(records: Records, histories: [History], today: Date) -> List<
   var stages = List<StageStanding>(), unsoaked = List<Blocker>()
   for at, history in histories {
     invariant stages.size == at and are_unsoaked_before(unsoaked, records, at, today)
-    invariant every done, one in stages {
-      one.stage == records.plan.stages[done] and are_blockers_of(one.blockers, records, done, today)
-    }
 
     held_by = blockers.of_stage(records, history.stage, unsoaked, today)
     proof stage_is_held(held_by, unsoaked, records, at, today)

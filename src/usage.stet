@@ -89,8 +89,6 @@ pub fn UsageLog.has_call_in_days_before(self, team: Team, count: Size, end: Date
 
   days = @calls.get(team) else return false
   for day in end.day_number() - count..end.day_number() {
-    invariant @has_no_call(team, end.day_number() - count, day)
-
     if DayNumber.of(day) is some(number) and days.has(number) { return true }
   }
 

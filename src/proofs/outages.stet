@@ -6,12 +6,6 @@ proof fn soaks_as_judged(earlier: [History], records: Records, today: Date, date
 
   claim soaked_before(records, earlier.size, today, date.day_number())
     == every history in earlier { not history.holds_back(date) }
-
-  prove every at in 0..earlier.size {
-    earlier[at].holds_back(date)
-      == (records.plan.stages.get(at)?.soak_days is some(days)
-        and not counted_by(records, at, today, date.day_number() - days))
-  }
 }
 
 proof fn counted_as_listed(
@@ -27,8 +21,6 @@ proof fn counted_as_listed(
 
   claim counted_by(records, at, today, day)
     == any one in listed { one.flaw is none and one.held.day_number() <= day }
-
-  counted_by_an_entry(records, at, today, day)
 }
 
 // This is `counted_by`'s definition, in terms of `soaked_before`.
@@ -40,8 +32,6 @@ pub proof fn counted_by_an_entry(records: Records, at: Size, today: Date, day: I
       and outage.held.day_number() <= day
       and is_sound(records, records.plan.stages[at], today, outage.held.day_number())
       and soaked_before(records, at, today, outage.held.day_number())
-  } by {
-    unfold counted_by(records, at, today, day) 1
   }
 }
 
@@ -60,16 +50,11 @@ pub proof fn all_are_listed(
 
   claim every one in listed {
     any at in 0..records.plan.stages.size { one.is_true_of(records, at, today) }
-  } by {
-    if histories.find_where(history => history.outages.has(one)) is some(at) {
-      prove one.is_true_of(records, at, today)
-    }
   }
 
   claim every outage in records.events.outages {
     any one in listed { one.stage.name == outage.stage and one.held == outage.held }
   } by {
-    prove any stage in records.plan.stages { is_entry_for(outage, stage) }
     if records.plan.stages.find_where(stage => is_entry_for(outage, stage)) is some(at) {
       prove histories[at].is_true_of(records, at, today)
       if histories[at].outages.first_where(one => one.held == outage.held) is some(one) {
@@ -85,14 +70,6 @@ pub proof fn all_are_listed(
           and one.flaw is none
           and one.held.day_number() + days <= today.day_number()
       }
-    }
-  } by {
-    day = today.day_number() - (stage.soak_days else 0)
-    prove histories[at].is_true_of(records, at, today)
-    counted_as_listed(histories[at].outages, records, at, today, day)
-    if histories[at].outages.first_where(one => one.flaw is none and one.held.day_number() <= day)
-        is some(one) {
-      prove listed.has(one)
     }
   }
 }

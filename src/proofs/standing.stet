@@ -103,10 +103,6 @@ proof fn outage_holds(
   prove every other: Date? {
     if blockers.is_first_permitted(other, records, at, today) { other == from }
   } by {
-    prove if other is some(date) {
-      is_by(other, date.day_number()) and is_by(from, date.day_number())
-    }
-
     prove if from is some(date) {
       is_by(from, date.day_number()) and is_by(other, date.day_number())
     }
@@ -121,7 +117,6 @@ proof fn outage_holds(
   prove if history.first_counted is some(held) { held <= today } by {
     if history.first_counted is some(held) {
       outages.counted_by_an_entry(records, at, today, held.day_number())
-      outages.counted_by_an_entry(records, at, today, today.day_number())
     }
   }
 
