@@ -1,6 +1,6 @@
 # Feature retirement standing
 
-A library that works out how far an internal feature has moved toward removal, and which teams still hold it open. It keeps a clock for each consuming team, and reports the stage permitted today, the blockers, the earliest removal date and the teams that returned after going quiet. A small command drives it.
+A library that works out how far an internal feature has moved toward removal, and which teams still hold it open. It keeps a clock for each consuming team, and reports the stage permitted today, the blockers, the earliest removal date, the teams that returned after going quiet and the trial outages that were held. A small command drives it.
 
 ## The command
 
@@ -47,9 +47,11 @@ It lists the blockers of the next stage and of removal. Without `--today` it use
 | `trial_outage` | those, every objection to be resolved, and a row for yesterday in the usage log |
 | `removal` | those, and every extension to expire |
 
+A trial outage may also have `soak_days`, of at least 1, which makes it [required](#required-trial-outages). Every later stage then waits until it has been held and has soaked.
+
 The optional `teams` names consumers that the logs may not show. `gone_quiet_days` is how long a team has to be quiet for its next call to be a return, and defaults to removal's `quiet_days`.
 
-**The events** ([example](example/events.json)) are four lists, in any order.
+**The events** ([example](example/events.json)) are five lists, in any order.
 
 | List | Fields | Optional fields |
 |-|-|-|
@@ -57,12 +59,58 @@ The optional `teams` names consumers that the logs may not show. `gone_quiet_day
 | `replacements` | `name`, `released` | `team`, if only one team can use it; `withdrawn` |
 | `objections` | `team`, `raised`, `reason` | `resolved` |
 | `extensions` | `team`, `granted`, `through` (its last day) | |
+| `outages` | `stage` (the name of exactly one trial outage stage), `held` | |
 
 To withdraw a replacement or resolve an objection, add the date to its own entry.
 
-**The usage log** ([example](example/usage.csv)) is CSV with the columns `date`, `team` and `calls`. A day with no row is missing, and breaks every run of quiet days, so log a day without calls as `2027-01-06,,0`. Count the calls that a trial outage turned away too. A day with any row is logged for every team, so a partly exported day looks complete, and should be left out altogether. A team's first logged call is never a return, so trimming old rows loses returns. It also loses any team that only those rows name.
+**The usage log** ([example](example/usage.csv)) is CSV with the columns `date`, `team` and `calls`. A day with no row is missing, and breaks every run of quiet days, so log a day without calls as `2027-01-06,,0`. Count the calls that a trial outage turned away too. A day with any row is logged for every team, so a partly exported day looks complete, and should be left out altogether. A team's first logged call is never a return, so trimming old rows loses returns. It also loses any team that only those rows name. **Trimming the log can undo an outage** too, since an outage counts only while the log has its day and the days before it.
 
 NOTES.md has the finer rules.
+
+## Required trial outages
+
+To require the example's two outages, give them `soak_days` in the plan:
+
+```json
+{"name": "one-hour outage", "kind": "trial_outage", "notice_days": 21, "soak_days": 7},
+{"name": "one-day outage", "kind": "trial_outage", "notice_days": 30, "quiet_days": 3, "soak_days": 21},
+```
+
+Record each one in the events when it's held:
+
+```json
+"outages": [
+  {"stage": "one-hour outage", "held": "2027-01-03"},
+  {"stage": "one-hour outage", "held": "2027-01-05"}
+],
+```
+
+The report for 2027-01-07 then has these lines, among the others:
+
+```text
+Earliest removal:  no date yet (2027-02-03 if each outage is held when first permitted and all else is settled today)
+
+Blocking removal:
+  (usage log)     2 days left   2026-12-29 is missing
+  (trial outage)  5 days left   one-hour outage was held on 2027-01-05
+  (trial outage)  needs action  one-day outage can be held from 2027-01-13
+
+Trial outages held:
+  2027-01-03  one-hour outage  doesn't count: payroll hadn't had its notice  no calls logged
+  2027-01-05  one-hour outage  counts                                        called that day: ads
+```
+
+A stage has soaked `soak_days` after its first outage that counts. An outage counts unless one of these applies, and the first that does is given:
+
+| Reason | When |
+|-|-|
+| `TEAM hadn't had its notice` | A team that's known today hadn't had the stage's notice by that day, by its clock as it now stands. So a new team or a withdrawn replacement can undo an outage. |
+| `TEAM had objected` | An objection was raised before that day, and wasn't resolved by the end of it. |
+| `DATE is missing` | The log lacks that day, the day before, or one of the stage's quiet days. Today is never missing. |
+| `TEAM wasn't quiet` | It called on one of those quiet days. Calls on the outage's own day don't spoil it. |
+| `STAGE hadn't soaked` | An earlier required stage hadn't soaked by that day. |
+
+Outages of a stage without `soak_days` are judged and listed too, but block nothing.
 
 ## The library
 
@@ -109,26 +157,28 @@ fn main() {
 }
 ```
 
-The `Standing` also has `earliest_removal`, `holdouts`, each stage's blockers, and each team's clock, quiet run and returns. `Records.as_of` rewinds to an earlier day. To build the records from values, write a `Plan` and an `Events` with the files' fields, and fill a `UsageLog.new()` by `add_day` and `add_call`. A value that a file would be refused for then panics, so check outside data first, as with `retirement.Team.of(name)`. `stet doc acme/retirement` lists all of it.
+The `Standing` also has `earliest_removal`, `holdouts`, each stage's blockers, each team's clock, quiet run and returns, and `outages`, each with its `callers` and any `flaw` that stops it counting. `assess` fails with `FutureEntry` or `UnknownStage`. `Records.as_of` rewinds to an earlier day. To refuse an unknown stage even in an outage that rewinding drops, as the command does, call `Records.check_outages` first. To build the records from values, write a `Plan` and an `Events` with the files' fields, and fill a `UsageLog.new()` by `add_day` and `add_call`. A value that a file would be refused for then panics, so check outside data first, as with `retirement.Team.of(name)`. `stet doc acme/retirement` lists all of it.
 
 ## What's proved, and what's only tested
 
 The proofs are about the records as they're given. "Every team" means each one that the records name, and a day with any row counts as fully logged. So a team or a call that an export left out isn't protected.
 
-**The standing.** For any records, `assess` doesn't panic. It refuses them exactly when some entry is dated after today, and gives the last such date. These are proved of each standing that it returns:
+**The standing.** For any records, `assess` doesn't panic. It refuses them exactly when some entry is dated after today, and gives the last such date, or else when an outage doesn't name exactly one trial outage stage, and gives that name. These are proved of each standing that it returns:
 - No stage after the announcement is permitted until every team has had that stage's notice, counted from when it had both been told and had a replacement.
 - Removal isn't permitted while any extension is unexpired, and nor is it or a trial outage while an objection is open.
 - No trial outage or removal is permitted unless yesterday is in the usage log.
 - Every quiet day that the permitted stage needs is in the usage log. For removal, no team has called on those days or since.
+- No stage is permitted until every earlier required stage has had an outage that counts, at least its `soak_days` ago.
+- Every outage on record is listed, and no other, with exactly the teams that called that day. It counts exactly when none of the five reasons applies. So it never counts unless every team had had its notice, and the log has its day (unless that's today), the day before and its quiet days.
 - The permitted stage is the furthest that the rules allow. It and the stages before it have no blockers, and every later one has some.
-- Each stage lists every blocker that holds it back and no other, with the right team, reason and days left.
+- Each stage lists every blocker that holds it back and no other, with the right team, reason and days left. That includes the day on which a soak began, and the first day on which an owed outage can be held.
 - The holdouts are exactly the teams that hold removal back, in order of name.
-- A firm earliest removal date is the first day, from today on, on which the rules would allow removal, if nobody called again and the log had no more gaps. If there's such a day, it's given.
-- Otherwise the conditional date is the first such day if, today, every team were told and given a replacement and every objection were resolved. There's no date only if that would be after the year 9999.
+- A firm earliest removal date is the first day, from today on, on which the rules would allow removal, if nobody called again, the log had no more gaps and no more outages were held. If there's such a day, it's given.
+- Otherwise the conditional date is the first such day if, today, every team were told and given a replacement and every objection were resolved, and each owed outage were held when first permitted. It's marked as depending on an outage exactly when one is owed. There's no date only if that would be after the year 9999.
 - Each team is listed once, in order of name, with the right dates for its notice, replacement, clock and last call, and its exact quiet run.
 - Each team's returns are exactly its calls after going quiet, oldest first, each with the longest quiet run since the call before it. Its first call in the log is never one.
 
-**Rewinding** is proved to keep the plan and every entry up to its day, to drop later entries, to undo later withdrawals and resolutions, and to add nothing. `assess` never refuses the result on that day.
+**Rewinding** is proved to keep the plan and every entry up to its day, to drop later entries, to undo later withdrawals and resolutions, and to add nothing. `assess` never refuses the result on that day, unless an outage already named an unknown stage.
 
 **Reading the usage log** is proved from the point where Stet's CSV library hands over a row, both for the library and for the command. Each row is recorded or else the log is refused. The log covers exactly the days that have a row, and has a team's call exactly where a row gives it calls.
 
@@ -140,8 +190,10 @@ The proofs are about the records as they're given. "Every team" means each one t
 - Reading the plan and the events, the command's options, and that the command passes what it read to `assess`.
 - That another project can add the package with no grants, use all of it, and get the command's report from the same three texts. A script runs the commands and the example above as they're shown.
 - The order of a stage's blockers, and that a gap in the log is listed only once.
+- Which reason is given for an outage that doesn't count, and the team, day or stage that it names. Also the order of the outages and of their callers, and that identical entries are listed once.
+- That losing a day from the log never makes an outage count, so long as the same teams are known.
 - The report's text, including its "3 of 5" and its list of the teams that returned.
 
-The standing is also compared with a day-by-day model on 4,000 random plans and histories, with and without rewinding, and a script runs the command on 500 teams with three years of usage.
+The standing is also compared with a day-by-day model on 12,000 random plans and histories, 8,000 of them drawn with outages and soaks, with and without rewinding. A script runs the command on 500 teams with three years of usage and of daily outages.
 
 **These are checked at run time,** as the values are made or read: the shape of a plan, the form of a name, the order of an event's dates, that two entries for one release agree on its withdrawal, and that a usage row with calls has a team.
