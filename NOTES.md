@@ -1,23 +1,28 @@
 # Notes
 
 ## Open questions about the spec
-- Should a gap on any other day stop an outage from counting? An outage needs only its own day, the day before and its quiet days in the log. If some other missing day had the only call from a team that nobody has told, that team isn't known, and the outage counts until the day is filled in.
-- Should a plan be refused if a required stage shares its name with another trial outage stage? It's accepted, but no outage can be recorded for that stage until one of them is renamed.
+- Should a former user's objection, extension or recent call still hold a stage back? They do, since rules 2 to 4 outrank the ticket that added former users. It's let off only its notice and its replacement.
+- Should a `former_before` that's after today be refused? It's accepted, as rewinding needs. But until that day, an untold name that's still calling is a former user, and gets no notice before a warning, or an outage with no quiet days.
 
 ## Rules that must always hold
-1. My team's notice period doesn't start until we've been told and there's a replacement that we can use, and no stage comes before we've had all its notice.
-2. The feature isn't removed while any team has an unexpired extension.
-3. A day that's missing from the usage log never counts as quiet, and the feature isn't removed until every team has had the whole run of quiet days.
-4. There's no trial outage or removal while an objection is open.
+1. My team's notice period doesn't start until we've been told and there's a replacement that we can use, and no stage comes before we've had all its notice. Only a former user goes without, so never a team that has been told, is in the plan's `teams`, or has called on or after `former_before`.
+2. The feature isn't removed while any team has an unexpired extension, even a former user.
+3. A day that's missing from the usage log never counts as quiet, and the feature isn't removed until every team, and every former user, has had the whole run of quiet days.
+4. There's no trial outage or removal while an objection is open, even a former user's.
 5. A stage that nothing holds back is permitted, and a team is named as a blocker only if it is one.
 6. The earliest removal date is the first day on which removal would be permitted, if nobody called again. It includes every soak.
-7. A team that calls again after going quiet is pointed out.
+7. A team that calls again after going quiet is pointed out, unless it's a former user.
 8. No trial outage is permitted unless yesterday is in the usage log.
 9. No stage is permitted until every earlier required outage has been held and has soaked.
-10. An outage never counts unless every team had had its notice first, and no missing day helps one count.
+10. An outage never counts unless every team but the former users had had its notice first, and every day that it needs is in the log.
+11. Nobody drops out of the report unseen: every name with a logged call is in the table or among the former users, and never in both.
 
 ## Other rules
-- A team is any name in the plan's `teams`, in an event, or on a usage row with calls. Each one has to be told, even if it has only objected or last called years ago.
+- A team is any name in the plan's `teams`, in an event, or on a usage row with calls. Each one has to be told, even if it has only objected, unless it's a former user.
+- A former user is a name whose last logged call was before the plan's `former_before`, that has never been told, and that isn't in the plan's `teams`. An objection, an extension or a replacement of its own doesn't change that.
+- A former user that holds a stage back, by an objection, an extension or a call on a quiet day, is named as a blocker and a holdout, though it isn't in the table.
+- A former user's objection or call spoils an outage as any team's does, and it's listed among those that called on an outage's day.
+- Rewinding keeps `former_before`, and finds the former users from the calls and notices up to that day.
 - Team names are compared exactly, so `Ads` and `ads` are two teams. A name can't be blank, or begin or end with a space.
 - A clock runs from the team's first notice and its first replacement that hasn't been withdrawn. Reminders and later releases don't restart it.
 - Two replacements with the same name and release date, which some team can use both of, have to agree on `withdrawn`. Entries that differ in name or release date are separate replacements, and withdrawing one leaves the other.
@@ -36,6 +41,7 @@
 - The permitted stage can go back, as when a team returns, a new one appears or an outage stops counting.
 - Outages are judged afresh each time, by the teams and clocks of today. So a new team or a withdrawn replacement can undo one.
 - An outage that's held today can count before today is logged. It stops counting tomorrow if its day is still missing.
+- An outage needs only its own day, the day before and its quiet days in the log. A gap on any other day doesn't stop it from counting.
 - An outage can count on a day when its stage wasn't permitted, since a call or a new objection on its own day doesn't spoil it.
 - A stage soaks from its first outage that counts, and a repeat doesn't restart that. Held on the 5th with `soak_days` of 7, it has soaked on the 12th.
 - A required stage that hasn't soaked blocks every later stage, but not itself. Those blockers come after the log's gap and before the teams', in the plan's order, and are blamed on no team.
@@ -43,5 +49,6 @@
 - If settling everything today would make an outage that was held today count, those dates take its soak from today.
 - Identical outage entries are one. Outages of a stage that isn't required are judged and listed, but block nothing.
 - An outage's `stage` is compared exactly, and only with the trial outage stages. The command refuses a wrong one even if `--rewind` would drop that entry.
+- A plan is refused, with the name, if a required stage shares its name with another trial outage stage. Any other stages may share a name.
 - A misspelled field in the plan or the events is refused. Extra columns in the usage log are ignored.
 - A team's name in the usage log can't span lines, since two stray quotes would otherwise hide the rows between them. A quoted cell in an extra column can, unless it looks like such rows: it has a whole row's commas, and a date that stands alone between commas or line ends.
