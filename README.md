@@ -47,7 +47,7 @@ It lists the blockers of the next stage and of removal. Without `--today` it use
 | `trial_outage` | those, every objection to be resolved, and a row for yesterday in the usage log |
 | `removal` | those, and every extension to expire |
 
-A trial outage may also have `soak_days`, of at least 1, which makes it [required](#required-trial-outages). Every later stage then waits until it has been held and has soaked.
+A trial outage may also have `soak_days`, of at least 1, which makes it [required](#required-trial-outages). Every later stage then waits until it has been held and has soaked. No other trial outage may have its name.
 
 The optional `teams` names consumers that the logs may not show. `gone_quiet_days` is how long a team has to be quiet for its next call to be a return, and defaults to removal's `quiet_days`.
 

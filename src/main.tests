@@ -419,3 +419,17 @@ test "a plan with soak_days of 0, or on removal, is refused" with scenarios {
       == refusal(`plan: "stages[4]": only a trial outage can have soak_days`)
   })
 }
+
+test "a plan is refused if a required stage shares its name with another outage" with scenarios {
+  shared = plan_file.replace(hour, "outage").replace(whole_day, "outage")
+  notice = each(`"notice_days": 21`, `"notice_days": 30`)
+  with_example(() => {
+    write_file("plan", shared)
+    expect report_with(usage_file, "--today 2027-01-07").contains("stage: outage (3 of 5)\n")
+
+    write_file("plan", shared.replace(notice, notice + `, "soak_days": 7`))
+    expect run_command("{files} --today 2027-01-07") == refusal(
+      `plan: "stages": the required stage outage shares its name with another trial outage`
+    )
+  })
+}

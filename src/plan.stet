@@ -39,7 +39,8 @@ pub fn Stage.log_days(self) -> Size {
 
 pub type Stages = List<Stage>
   where has_both_ends(it), "must begin with the only announcement and end with the only removal",
-    never_eases(it), "a stage can't be of a milder kind, or need fewer days, than an earlier one"
+    never_eases(it), "a stage can't be of a milder kind, or need fewer days, than an earlier one",
+    ambiguous_name(it) is none, "a required stage can't share its name with another trial outage"
 
 pub type QuietSpell = Size where it > 0, "must be at least 1"
 
@@ -86,5 +87,30 @@ fn asks_no_less(later: Stage, earlier: Stage) -> Bool {
     and later.quiet_days >= earlier.quiet_days
 }
 
+// The name of a required stage that another trial outage has too, so that no outage could be
+// recorded for it.
+pub fn ambiguous_name(stages: [Stage]) -> Name? {
+  trials = stages.filter(stage => stage.kind == :trial_outage)
+  required = trials.filter(stage => stage.soak_days is not none)
+  required.first_where(stage => trials.count(other => other.name == stage.name) > 1)?.name
+}
+
+// A plan's stages, before they're compared with each other.
+data Draft is Json { stages: List<Stage> }
+
+// A file that can't be read even as a draft is left for `parse` to explain.
+fn ambiguous_name_in(source: [u8]) -> Name? {
+  draft = json.decode<Draft>(source) catch _ { return none }
+  ambiguous_name(draft.stages)
+}
+
 // A misspelled field is refused, since skipping it could drop a condition.
-pub fn parse(source: [u8]) -> Plan { json.decode_strict<Plan>(source) }
+pub fn parse(source: [u8]) -> Plan {
+  // `Stages` refuses this too, but its message can't say which name it is.
+  if ambiguous_name_in(source) is some(name) {
+    reason: LogLine = "the required stage {name} shares its name with another trial outage"
+    fail json.Error { path: "stages", reason }.with_logged_path("stages")
+  }
+
+  json.decode_strict<Plan>(source)
+}

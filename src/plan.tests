@@ -51,7 +51,8 @@ test "a stage's own numbers have to make sense" {
 
 test "only a trial outage can have soak_days, of at least 1" {
   soaking = `"soak_days": 1, "kind"`
-  plan = parse(source_with([announcement, outage.replace(`"kind"`, soaking), outage, removal]))
+  other = outage.replace("brownout", "blackout")
+  plan = parse(source_with([announcement, outage.replace(`"kind"`, soaking), other, removal]))
   expect plan.stages.map(stage => stage.soak_days) == [none, 1, none, none]
 
   unsoaked = outage.replace(`"kind"`, soaking.replace("1", each("0", "-1")))
@@ -63,6 +64,27 @@ test "only a trial outage can have soak_days, of at least 1" {
   kind = `"kind": "` + each("announcement", "warning", "removal")
   source = source_with([announcement, warning, removal]).replace(kind, `"soak_days": 1, ` + kind)
   expect complaint(source).contains("only a trial outage can have soak_days")
+}
+
+fn required(stage: Str) -> Text { stage.replace(`"kind"`, `"soak_days": 1, "kind"`) }
+
+test "a required stage can't share its name with another trial outage" {
+  other = required(outage.replace("brownout", "blackout"))
+  (first, last) = each(
+    (required(outage), copy outage),
+    (copy outage, required(outage)),
+    (required(outage), required(outage)),
+  )
+  byte_order_mark = each("", "\u{feff}")
+  expect complaint(byte_order_mark + source_with([announcement, other, first, last, removal]))
+    == `"stages": the required stage brownout shares its name with another trial outage`
+  expect complaint(source_with([announcement, first, other, last, removal])).contains("brownout")
+}
+
+test "any other stages can share a name" {
+  other = outage.replace("brownout", "blackout")
+  source = source_with([announcement, warning, required(outage), other, other, removal])
+  expect complaint(source.replace(each("announced", "warnings", "gone"), "brownout")) == "accepted"
 }
 
 test "a misspelled field and a padded name are refused" {

@@ -117,6 +117,9 @@ test "the date allows for settling an objection to an outage that was held today
 
 test "soaks that add up to more than an Int holds leave no date" {
   var records = required_records("x.........", 1 << 56)
-  for _ in 0..200 { records.plan.stages.insert(2, copy records.plan.stages[2]) }
+  for number in 0..200 {
+    records.plan.stages.insert(2, Stage { ..records.plan.stages[2], name: "brownout {number}" })
+  }
+
   expect removal_seen_from(records, 10) == :past_calendar
 }

@@ -142,6 +142,8 @@ test "a caller can check a value before it builds with it" {
   expect retirement.QuietSpell.of(0) is none
   expect retirement.Soak.of(0) is none
   expect retirement.Stages.of([announced, outage]) is none
+  expect retirement.Stages.of([announced, outage, Stage { ..outage, soak_days: 1 }, removed])
+    is none
 
   withdrawn = from_values().events.replacements[0]
   listed_again = Replacement { ..withdrawn, withdrawn: none }
