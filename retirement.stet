@@ -16,6 +16,7 @@ import ./src/standing
 import ./src/usage
 import ./src/usage_csv
 
+
 // What goes in.
 pub type Records = records.Records
 pub type Plan = plan.Plan
@@ -43,6 +44,7 @@ pub type Blocker = blockers.Blocker
 pub type Reason = blockers.Reason
 pub type Wait = blockers.Wait
 pub type TeamStanding = standing.TeamStanding
+pub type FormerUser = records.FormerUser
 pub type Return = usage.Return
 pub type OutageStanding = outages.OutageStanding
 pub type Flaw = outages.Flaw

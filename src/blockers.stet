@@ -47,7 +47,9 @@ pub spec fn clear_within(found: [Blocker], days: Int) -> Bool {
 
 // Whether the team leaves the stage free on the day with this number, if nothing more is logged.
 pub spec fn team_allows(records: Records, stage: Stage, team: Team, day: Int) -> Bool {
-  (not stage.kind.needs_notice or had_notice(records.events, team, day - stage.notice_days))
+  (not stage.kind.needs_notice
+      or records.is_former(team)
+      or had_notice(records.events, team, day - stage.notice_days))
     and (stage.quiet_days == 0 or is_quiet_from(records.usage, team, day - stage.quiet_days))
     and (not stage.kind.heeds_objections or has_no_objection(records.events, team))
     and (not stage.kind.heeds_extensions or has_no_extension(records.events, team, day))
@@ -80,6 +82,7 @@ pub spec fn allows(records: Records, stage: Stage, today: Date, day: Int) -> Boo
 }
 
 // The same, if today every team is also told and given a replacement, and every objection resolved.
+// A former user isn't told, so it stays one.
 pub spec fn allows_if_settled(records: Records, stage: Stage, today: Date, day: Int) -> Bool {
   has_no_gap(records.usage, day - stage.log_days(), today) and every team: Team {
     not records.names(team) or settled_team_allows(records, stage, team, today, day)
@@ -94,7 +97,9 @@ spec fn settled_team_allows(
   day: Int,
 ) -> Bool {
   start = day - stage.notice_days
-  (today.day_number() <= start or had_notice(records.events, team, start))
+  (records.is_former(team)
+      or today.day_number() <= start
+      or had_notice(records.events, team, start))
     and (stage.quiet_days == 0 or is_quiet_from(records.usage, team, day - stage.quiet_days))
     and (stage.kind != :removal or has_no_extension(records.events, team, day))
 }
@@ -159,7 +164,9 @@ pub spec fn Blocker.holds(self, records: Records, stage: Stage, today: Date) -> 
 }
 
 spec fn Blocker.is_against(self, team: Team, records: Records, stage: Stage, today: Date) -> Bool {
-  (stage.kind != :announcement and @is_for_notice(records.events, stage.notice_days, team, today))
+  (stage.kind != :announcement
+      and not records.is_former(team)
+      and @is_for_notice(records.events, stage.notice_days, team, today))
     or (stage.quiet_days > 0 and @is_for_call(records.usage, stage.quiet_days, team, today))
     or (stage.kind is :trial_outage | :removal and @is_for_objection(records.events, team))
     or (stage.kind == :removal and @is_for_extension(records.events, team, today))
@@ -332,7 +339,7 @@ pub fn of_team(records: Records, stage: Stage, team: Team, today: Date) -> List<
   }
 
   var found = List<Blocker>()
-  if stage.kind.needs_notice {
+  if stage.kind.needs_notice and records.former_user(team) is none {
     found += for_notice(records.events, stage.notice_days, team, today)
   }
 

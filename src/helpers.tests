@@ -45,3 +45,11 @@ pub fn ads_records(days: Str) -> Records {
     usage: log_of("ads", days),
   }
 }
+
+// The same, with a former user, legacy, which called on one day and hasn't been told.
+pub fn legacy_records(days: Str, last_call: Int) -> Records {
+  var records = ads_records(days)
+  records.usage.add_call(day(last_call), "legacy")
+  records.plan.former_before = day(last_call + 1)
+  records
+}

@@ -1,5 +1,6 @@
 // What a feature's owners decide: the stages of its retirement, and what each one waits for.
 import json { Json }
+import time { Date }
 import unicode
 
 // Names are compared exactly, so a stray space would silently make a second team.
@@ -50,6 +51,8 @@ pub data Plan {
   // Teams that are known to depend on the feature, even if no log shows it.
   teams: List<Team> = [],
   gone_quiet_days: QuietSpell? = none,
+  // A name that last called before this needs no notice, unless it has been told or is in `teams`.
+  former_before: Date? = none,
 }
 
 pub Plan is Json

@@ -108,3 +108,11 @@ test "a name can't be padded with, or made of, a space from outside ASCII" {
   expect complaint(with_team.replace("?", name)).contains("can't be blank")
   expect parse(with_team.replace("?", "ads{space}eu")).teams == ["ads{space}eu"]
 }
+
+test "former_before is optional, and has to be a date" {
+  source = source_with([announcement, removal])
+  dated = source.replace(`"stages"`, `"former_before": "2026-01-01", "stages"`)
+  expect parse(source).former_before is none
+  expect parse(dated).former_before == Date.of(2026, 1, 1)
+  expect parse(dated.replace("01-01", "02-30")) fails json.Error { path: "former_before", .. }
+}

@@ -1,5 +1,5 @@
 // All that's on record about one feature.
-import time { Date }
+import time { Date, DayNumber }
 import ./events { Events, is_by }
 import ./plan { Plan, Team }
 import ./usage { UsageLog }
@@ -18,7 +18,7 @@ pub spec fn Records.names(self, team: Team) -> Bool {
 // Whether these are in order of name, with none listed twice.
 pub spec fn is_in_name_order(teams: [Team]) -> Bool { teams.strictly_sorted((a, b) => a < b) }
 
-// The consuming teams, in order of name.
+// The consuming teams, including any former users, in order of name.
 pub fn Records.teams(self) -> List<Team> {
   // No team that's named anywhere is overlooked.
   claim every team: Team { result.has(team) == @names(team) }
@@ -31,6 +31,30 @@ pub fn Records.teams(self) -> List<Team> {
     + @events.objections.map(objection => objection.team)
     + @events.extensions.map(extension => extension.team)
   Set.of(named).keys().sorted()
+}
+
+// A name that needs no notice or replacement. Its objections, extensions and calls still count.
+pub data FormerUser { team: Team, last_call: Date }
+
+pub spec fn Records.is_former(self, team: Team) -> Bool {
+  cutoff = @plan.former_before else return false
+  not @plan.teams.has(team)
+    and every notice in @events.notices { notice.team != team }
+    and any day: DayNumber { @usage.called(team, day) }
+    and every day: DayNumber { not @usage.called(team, day) or day < cutoff.day_number() }
+}
+
+// The team as a former user, if it is one.
+pub fn Records.former_user(self, team: Team) -> FormerUser? {
+  claim (result is not none) == @is_former(team)
+  claim if result is some(user) {
+    user.team == team and @usage.is_last_call(team, user.last_call)
+  }
+
+  cutoff = try @plan.former_before
+  if @plan.teams.has(team) or @events.notices.any(notice => notice.team == team) { return none }
+  last_call = try @usage.last_call(team)
+  if last_call < cutoff { FormerUser { team, last_call } } else { none }
 }
 
 // An outage's `stage` isn't the name of exactly one trial outage stage in the plan.

@@ -1,5 +1,5 @@
 import ./events { Extension, Notice, Objection, Outage, Replacement }
-import ./helpers { ads_records, day }
+import ./helpers { ads_records, day, legacy_records }
 
 test "every team that's named anywhere is listed once, in order" {
   var records = ads_records("x")
@@ -10,6 +10,22 @@ test "every team that's named anywhere is listed once, in order" {
   records.events.objections.push(Objection { team: "objector", raised: day(0), reason: "" })
   records.events.extensions.push(Extension { team: "extended", granted: day(0), through: day(1) })
   expect records.teams() == ["ads", "caller", "extended", "objector", "planned", "served", "told"]
+}
+
+test "a former user's last call was before the plan's date" {
+  var records = legacy_records("x....", 2)
+  records.usage.add_call(day(0), "legacy")
+  expect records.former_user("legacy") == FormerUser { team: "legacy", last_call: day(2) }
+
+  records.plan.former_before = each(day(2), day(1), none)
+  expect records.former_user("legacy") is none
+}
+
+test "a name that was told, is in the plan or has never called isn't a former user" {
+  var records = legacy_records("x....", 2)
+  records.plan.teams = ["legacy"]
+  records.events.objections.push(Objection { team: "objector", raised: day(0), reason: "" })
+  expect records.former_user(each("ads", "legacy", "objector", "unknown")) is none
 }
 
 type Entry =

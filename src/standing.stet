@@ -176,22 +176,20 @@ pub fn assess(records: Records, today: Date) -> Standing {
     every day in now - result.permitted.quiet_days..now { records.usage.is_logged(day) }
   }
 
-  claim if succeeds and result.permitted.kind != :announcement {
+  // Nobody has called during removal's quiet days, not even a former user.
+  claim if succeeds and result.permitted.kind == :removal {
     every team: Team {
       every day: DayNumber {
-        if records.usage.called(team, day) {
-          records.events.was_told_by(team, now - result.permitted.notice_days)
-            and records.events.had_replacement_by(team, now - result.permitted.notice_days)
-            and (result.permitted.kind != :removal or day < now - result.permitted.quiet_days)
-        }
+        if records.usage.called(team, day) { day < now - result.permitted.quiet_days }
       }
     }
   }
 
-  // A team that has never called is owed its notice too.
+  // A team that we've told or planned for, that has called lately or that never has, gets its
+  // notice.
   claim if succeeds and result.permitted.kind != :announcement {
     every team: Team {
-      if records.names(team) {
+      if is_owed_notice(records, team) {
         records.events.was_told_by(team, now - result.permitted.notice_days)
           and records.events.had_replacement_by(team, now - result.permitted.notice_days)
       }
@@ -266,6 +264,17 @@ pub fn assess(records: Records, today: Date) -> Standing {
     teams: teams.map(team => team_standing(records, team, today)),
     outages: held,
   }
+}
+
+// Who must never go without notice, put without the rule on former users.
+spec fn is_owed_notice(records: Records, team: Team) -> Bool {
+  cutoff = records.plan.former_before
+  records.plan.teams.has(team)
+    or any notice in records.events.notices { notice.team == team }
+    or any day: DayNumber {
+      records.usage.called(team, day) and (cutoff is none or is_by(cutoff, day))
+    }
+    or (records.names(team) and every day: DayNumber { not records.usage.called(team, day) })
 }
 
 fn stage_standings(records: Records, histories: [History], today: Date) -> List<StageStanding> {

@@ -1,5 +1,5 @@
 import ./events { Events, Extension, Notice, Objection, Outage }
-import ./helpers { ads_records, day }
+import ./helpers { ads_records, day, legacy_records }
 import ./plan { Soak }
 
 fn stage_on(records: Records, today: Int) -> Text {
@@ -122,4 +122,39 @@ test "soaks that add up to more than an Int holds leave no date" {
   }
 
   expect removal_seen_from(records, 10) == :past_calendar
+}
+
+test "a former user needs no notice or replacement, until it calls again" {
+  var records = legacy_records("x.........", -30)
+  records.events.replacements[0].team = "ads"
+  expect [1, 2, 4, 8].map(today => stage_on(records, today))
+    == ["announced", "warnings", "brownout", "removed"]
+  expect removal_seen_from(records.as_of(day(3)), 3) == :on(day(8))
+
+  records.usage.add_call(day(5), "legacy")
+  expect [4, 5, 10].map(today => stage_on(records, today)) == ["brownout", "announced", "announced"]
+}
+
+test "a former user's objection still holds off outages, and asks for no notice" {
+  var records = legacy_records("x.........", -30)
+  records.events.objections.push(Objection { team: "legacy", raised: day(1), reason: "yearly job" })
+  expect stage_on(records, 10) == "warnings"
+  expect assess(records, day(10)).holdouts == ["legacy"]
+  expect removal_seen_from(records, 10) == :if_settled(day(10))
+  records.events.objections[0].resolved = day(10)
+  expect stage_on(records, 10) == "removed"
+}
+
+test "a former user's extension still holds off removal" {
+  var records = legacy_records("x.........", -30)
+  records.events.extensions.push(Extension { team: "legacy", granted: day(1), through: day(9) })
+  expect [9, 10].map(today => stage_on(records, today)) == ["brownout", "removed"]
+}
+
+test "a recent or future former_before doesn't cut the quiet days short" {
+  var records = legacy_records("x.........", 9)
+  records.plan.former_before = day(each(10, 11, 100_000))
+  expect assess(records, day(10)).stages[3].blockers
+    == [Blocker { team: "legacy", reason: :recent_call(day(9)), days_left: 3 }]
+  expect removal_seen_from(records, 10) == :on(day(13))
 }
