@@ -16,7 +16,6 @@ import ./src/standing
 import ./src/usage
 import ./src/usage_csv
 
-
 // What goes in.
 pub type Records = records.Records
 pub type Plan = plan.Plan

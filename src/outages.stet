@@ -26,10 +26,12 @@ pub spec fn is_entry_for(outage: Outage, stage: Stage) -> Bool {
   stage.kind == :trial_outage and outage.stage == stage.name
 }
 
-// Whether every team that's known today had had the stage's notice by the day with this number.
+// Whether every team that's known today, other than a former user, had had the stage's notice by
+// the day with this number.
 pub spec fn all_had_notice(records: Records, stage: Stage, day: Int) -> Bool {
   every team: Team {
     not records.names(team)
+      or records.is_former(team)
       or (records.events.was_told_by(team, day - stage.notice_days)
         and records.events.had_replacement_by(team, day - stage.notice_days))
   }
@@ -147,11 +149,12 @@ fn History.holds_back(self, date: Date) -> Bool {
 }
 
 // A team's clock as it now stands, which is slow to work out again for each outage.
-data Clock { team: Team, start: Date? }
+data Clock { team: Team, start: Date?, is_former: Bool }
 
 // Whether these are the clocks of all the teams.
 spec fn are_clocks_of(clocks: [Clock], records: Records) -> Bool {
   every clock in clocks { records.names(clock.team) }
+    and every clock in clocks { clock.is_former == records.is_former(clock.team) }
     and every team: Team {
       not records.names(team) or any clock in clocks { clock.team == team }
     }
@@ -167,7 +170,11 @@ spec fn are_clocks_of(clocks: [Clock], records: Records) -> Bool {
 fn clocks_of(records: Records) -> List<Clock> {
   claim are_clocks_of(result, records)
 
-  records.teams().map(team => Clock { team, start: records.events.clock_start(team) })
+  records.teams().map(team => Clock {
+    team,
+    start: records.events.clock_start(team),
+    is_former: records.former_user(team) is not none,
+  })
 }
 
 // The history of each stage in the plan.
@@ -211,7 +218,7 @@ fn history_of(
   }
 
   counts_once_settled = days.has(today)
-    and (stage.notice_days == 0 or clocks.all(clock => clock.had_run(stage.notice_days, today)))
+    and (stage.notice_days == 0 or clocks.all(clock => clock.allows(stage.notice_days, today)))
     and log_flaw(records, clocks, stage, today, today) is none
     and soak_flaw(earlier, today) is none
   proof soaks_as_judged(earlier, records, today, today)
@@ -287,7 +294,7 @@ fn team_flaw(records: Records, clocks: [Clock], stage: Stage, held: Date) -> Fla
     == (all_had_notice(records, stage, held.day_number())
       and none_had_objected(records.events, held.day_number()))
 
-  if clocks.first_where(clock => not clock.had_run(stage.notice_days, held)) is some(clock) {
+  if clocks.first_where(clock => not clock.allows(stage.notice_days, held)) is some(clock) {
     return :no_notice(clock.team)
   }
 
@@ -316,8 +323,9 @@ fn soak_flaw(earlier: [History], held: Date) -> Flaw? {
   :not_soaked(unsoaked.stage.name)
 }
 
-fn Clock.had_run(self, days: Size, by: Date) -> Bool {
-  @start is some(start) and time.days_between(start, by) >= days
+// Whether the team had had this many days of notice by then, or needs none.
+fn Clock.allows(self, days: Size, by: Date) -> Bool {
+  @is_former or (@start is some(start) and time.days_between(start, by) >= days)
 }
 
 // An objection that's raised on the day itself may have been caused by the outage.

@@ -1,5 +1,5 @@
 import ./events { Notice, Objection, Outage, Replacement }
-import ./helpers { ads_records, day }
+import ./helpers { ads_records, day, legacy_records }
 
 // The brownout needs 4 days of notice, and here 2 quiet days.
 fn quiet_records(days: Str) -> Records {
@@ -87,4 +87,23 @@ test "an outage counts only once each earlier required stage has soaked" {
   expect histories[3].outages.map(one => one.flaw) == [:not_soaked("brownout"), none]
   expect histories[4].outages.map(one => one.flaw)
     == [:not_soaked("brownout"), :not_soaked("blackout"), none]
+}
+
+test "an outage counts without a former user's notice, until it calls again" {
+  var records = legacy_records("x........", -30)
+  records.events.replacements[0].team = "ads"
+  expect judged(records, 4).flaw is none
+  records.usage.add_call(day(8), "legacy")
+  expect judged(records, 4).flaw == :no_notice("legacy")
+}
+
+test "a former user's calls and objections bear on an outage as any team's do" {
+  var records = legacy_records("x........", 5)
+  records.plan.stages[2].quiet_days = 2
+  hit = judged(records, 5)
+  expect hit.flaw is none and hit.callers == ["legacy"]
+  expect judged(records, 7).flaw == :not_quiet("legacy")
+  expect judged(records, 8).flaw is none
+  records.events.objections.push(Objection { team: "legacy", raised: day(1), reason: "" })
+  expect judged(records, 8).flaw == :objection("legacy")
 }

@@ -216,7 +216,7 @@ pub fn assess(records: Records, today: Date) -> Standing {
       held = row.held.day_number()
       if row.flaw is none {
         every team: Team {
-          if records.names(team) {
+          if is_owed_notice(records, team) {
             records.events.was_told_by(team, held - row.stage.notice_days)
               and records.events.had_replacement_by(team, held - row.stage.notice_days)
           }
