@@ -4,6 +4,7 @@ import time { Date }
 import unicode
 import ./blockers { Blocker }
 import ./outages { Flaw, OutageStanding }
+import ./records { FormerUser }
 import ./standing { Forecast, StageStanding, Standing, TeamStanding }
 
 pub fn text(standing: Standing) -> Text {
@@ -16,6 +17,7 @@ pub fn text(standing: Standing) -> Text {
   }
 
   if not standing.teams.is_empty() { sections.push(team_table(standing.teams)) }
+  if not standing.former_users.is_empty() { sections.push(former_list(standing.former_users)) }
   if standing.teams.any(team => not team.returns.is_empty()) {
     sections.push(return_list(standing.teams))
   }
@@ -91,6 +93,11 @@ fn team_table(teams: [TeamStanding]) -> Text {
   }
 
   columns(rows)
+}
+
+fn former_list(users: [FormerUser]) -> Text {
+  rows: List<List<Text>> = users.map(user => ["  {user.team}", "last called on {user.last_call}"])
+  "Former users:\n{columns(rows)}"
 }
 
 // A team with a monthly job returns again and again, so only its latest return is spelled out.

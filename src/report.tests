@@ -1,5 +1,5 @@
 import ./events { Events, Extension, Notice, Objection, Outage }
-import ./helpers { ads_records, day }
+import ./helpers { ads_records, day, legacy_records }
 import ./model { random_standing }
 import ./plan { Stage }
 import ./records { Records }
@@ -111,6 +111,15 @@ test "outages are listed once each, by date and then in the plan's order" {
       2027-01-10  blackout  doesn't count: ads wasn't quiet       no calls logged
 
     """)
+}
+
+test "a former user's returns are left out, until it calls again" {
+  var records = legacy_records("x.........", 5)
+  records.usage.add_call(day(0), "legacy")
+  expect report_on(records, 10)
+    .ends_with("\n\nFormer users:\n  legacy  last called on 2027-01-06\n")
+  records.usage.add_call(day(6), "legacy")
+  expect report_on(records, 10).ends_with("quiet:\n  legacy  on 2027-01-06, after 4 days\n")
 }
 
 // The lines under a heading, with one space between words.

@@ -6,7 +6,7 @@ import ./blockers { Blocker, clear_within, is_owed, lapse_within, permits, would
 import ./events { is_by }
 import ./outages { History, OutageStanding }
 import ./plan { Name, Stage, Team }
-import ./records { Records, UnknownStage, is_in_name_order }
+import ./records { FormerUser, Records, UnknownStage, is_in_name_order }
 import ./usage { Return }
 
 pub data Standing {
@@ -17,7 +17,8 @@ pub data Standing {
   holdouts: List<Team>,  // The teams that hold removal back, in order of name.
   stages: List<StageStanding>,
   teams: List<TeamStanding>,
-  outages: List<OutageStanding> = [],  // By date, and then in the plan's order.
+  former_users: List<FormerUser> = [],  // In order of name. They aren't in `teams`.
+  outages: List<OutageStanding> = [],   // By date, and then in the plan's order.
 }
 
 // When removal could come, if nobody calls again and every day from today on gets logged.
@@ -116,10 +117,24 @@ pub fn assess(records: Records, today: Date) -> Standing {
 
   claim if succeeds { is_in_name_order(result.holdouts) }
 
-  // **The table of teams** has one row for each team, and every row is true.
+  // **The table of teams** has one row for each team but the former users, and every row is true.
   claim if succeeds {
-    result.teams.map(row => row.team) == records.teams()
+    listed = result.teams.map(row => row.team)
+    is_in_name_order(listed)
+      and every team: Team {
+        listed.has(team) == (records.names(team) and not records.is_former(team))
+      }
       and every row in result.teams { row.is_true_of(records, today) }
+  }
+
+  // **The former users** are each listed once, with the date of the last call.
+  claim if succeeds {
+    listed = result.former_users.map(user => user.team)
+    is_in_name_order(listed)
+      and every team: Team { listed.has(team) == records.is_former(team) }
+      and every user in result.former_users {
+        records.usage.is_last_call(user.team, user.last_call)
+      }
   }
 
   // **The outages** that are listed are those on record, each with the right verdict and callers.
@@ -196,6 +211,18 @@ pub fn assess(records: Records, today: Date) -> Standing {
     }
   }
 
+  // Nobody that has called drops out of the standing unseen, or is in it twice.
+  claim if succeeds {
+    every team: Team {
+      every day: DayNumber {
+        if records.usage.called(team, day) {
+          result.teams.map(row => row.team).has(team)
+            != result.former_users.map(user => user.team).has(team)
+        }
+      }
+    }
+  }
+
   // No stage is reached by skipping a required outage, or by cutting its soak short.
   claim if succeeds {
     every later, one in result.stages {
@@ -261,7 +288,10 @@ pub fn assess(records: Records, today: Date) -> Standing {
     earliest_removal: forecast(stages[stages.size - 1].blockers, today),
     holdouts: teams.filter(team => not blockers.of_team(records, removal, team, today).is_empty()),
     stages,
-    teams: teams.map(team => team_standing(records, team, today)),
+    teams: teams
+      .filter(team => records.former_user(team) is none)
+      .map(team => team_standing(records, team, today)),
+    former_users: teams.filter_map(team => records.former_user(team)),
     outages: held,
   }
 }

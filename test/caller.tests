@@ -3,9 +3,9 @@ import csv
 import json
 import time { Date }
 import retirement {
-  Blocker, Events, Extension, Flaw, Forecast, FutureEntry, Kind, Notice, Objection, Outage,
-  OutageStanding, Plan, Reason, Records, Replacement, Return, Stage, StageStanding, Standing, Team,
-  TeamStanding, UnknownStage, UsageLog, assess,
+  Blocker, Events, Extension, Flaw, Forecast, FormerUser, FutureEntry, Kind, Notice, Objection,
+  Outage, OutageStanding, Plan, Reason, Records, Replacement, Return, Stage, StageStanding,
+  Standing, Team, TeamStanding, UnknownStage, UsageLog, assess,
 }
 
 const plan_json: Str = embed "../example/plan.json"
@@ -105,6 +105,15 @@ test "a caller requires an outage, records it, and reads how it stands" {
   expect soaking.outages[1].flaw is none
   expect soaking.stages[2].blockers[0]
     == Blocker { team: none, reason: :soaking("outage", january(5)), days_left: 30 }
+}
+
+test "a caller sets former_before, and reads the former users" {
+  var records = from_values()
+  records.usage.add_call(january(2), "legacy")
+  records.plan.former_before = january(3)
+  found = assess(records, january(8))
+  expect found.former_users == [FormerUser { team: "legacy", last_call: january(2) }]
+  expect found.teams.map(row => row.team) == [ads]
 }
 
 test "a caller can tell that an outage's stage is unknown, even before it rewinds" {
