@@ -6,7 +6,7 @@ import ./events { Events, Extension, Notice, Objection, Outage, Replacement }
 import ./helpers { day }
 import ./outages { Flaw, OutageStanding }
 import ./plan { Kind, Plan, QuietSpell, Stage, Team }
-import ./records { Records }
+import ./records { FormerUser, Records }
 import ./standing { Forecast, Standing, TeamStanding, assess }
 import ./usage { Return, UsageLog }
 
@@ -23,6 +23,7 @@ data World {
   today: Int,
   stages: List<Stage>,
   gone_quiet_days: QuietSpell? = none,
+  former_before: Int? = none,
   planned: List<Who> = [],
   logged: List<Int> = [],
   calls: List<(Who, Int)> = [],
@@ -75,6 +76,16 @@ fn World.can_move(self, who: Who, on: Int) -> Bool {
 
 fn World.has_clock(self, who: Who, on: Int) -> Bool { @is_told(who, on) and @can_move(who, on) }
 
+fn World.last_call(self, who: Who) -> Int? { days_where(@today, on => @called(who, on)).last() }
+
+fn World.is_former(self, who: Who) -> Bool {
+  cutoff = @former_before else return false
+  @last_call(who) is some(last)
+    and last < cutoff
+    and not @is_told(who, @today)
+    and not @planned.has(who)
+}
+
 // The days from day 0 through `last` that pass the test.
 fn days_where(last: Int, passes: fn(Int) -> Bool) -> List<Int> {
   List.filled_by(last + 1, on => on).filter(on => passes(on))
@@ -93,8 +104,11 @@ fn World.quiet_before(self, who: Who, on: Int) -> Int {
 
 fn World.holds_back(self, who: Who, stage: Stage, on: Int) -> Bool {
   if stage.kind == :announcement { return false }
-  if not @has_clock(who, on) { return true }
-  if run_before(on, past => @has_clock(who, past)) < stage.notice_days { return true }
+  if not @is_former(who) {
+    if not @has_clock(who, on) { return true }
+    if run_before(on, past => @has_clock(who, past)) < stage.notice_days { return true }
+  }
+
   for past in on - stage.quiet_days..=on {
     if stage.quiet_days > 0 and @called(who, past) { return true }
   }
@@ -137,6 +151,7 @@ fn World.flaw(self, at: Int, on: Int) -> Flaw? {
   stage = @stages[at]
   teams = @teams()
   for who in teams {
+    if @is_former(who) { continue }
     if not @has_clock(who, on - stage.notice_days) { return :no_notice(who.name) }
   }
 
@@ -202,7 +217,7 @@ fn World.waits_for(self, at: Int) -> Int {
 fn World.settled(self) -> World {
   var settled = copy self
   settled.releases.push(Release { who: none, out: @today, withdrawn: none })
-  for who in @teams() { settled.notices.push((who, @today)) }
+  for who in @teams().filter(who => not @is_former(who)) { settled.notices.push((who, @today)) }
   for edit one in settled.disputes { one.resolved = min(one.resolved else @today, @today) }
   for at in 0..@stages.size {
     if @is_owed(at) { settled.supposed.push((at, settled.waits_for(at))) }
@@ -271,10 +286,14 @@ fn World.team_row(self, who: Who) -> TeamStanding {
     told: days_where(@today, on => @is_told(who, on)).map(day).first(),
     replacement: days_where(@today, on => @can_move(who, on)).map(day).first(),
     clock_start: days_where(@today, on => @has_clock(who, on)).map(day).first(),
-    last_call: days_where(@today, on => @called(who, on)).map(day).last(),
+    last_call: @last_call(who).map(day),
     quiet_days: if @called(who, @today) { 0 } else { @quiet_before(who, @today) },
     returns: @returns(who),
   }
+}
+
+fn World.former_row(self, who: Who) -> FormerUser {
+  FormerUser { team: who.name, last_call: day(@last_call(who) else panic("it has called")) }
 }
 
 // The whole of the logs, including what comes after today.
@@ -284,6 +303,7 @@ fn World.records(self) -> Records {
     stages: @stages,
     teams: @planned.map(who => who.name),
     gone_quiet_days: @gone_quiet_days,
+    former_before: @former_before.map(day),
   }
 
   var usage = UsageLog.new()
@@ -414,6 +434,25 @@ fn random_trials(seed: u64) -> World {
   world
 }
 
+// Either kind of world, with a `former_before` that may be after today, and one or two names that
+// nobody planned for, and that were told late or never.
+fn random_leavers(seed: u64) -> World {
+  var world = if seed % 2 == 0 { random_world(seed) } else { random_trials(seed) }
+  var rng = random.new(seed +% 1)
+  world.former_before = rng.below(last_day + 3)
+  for _ in 0..2 {
+    who = Who.all[rng.below(Who.all.size)]
+    world.planned.retain(team => team != who)
+    world.notices.retain(((team, _)) => team != who)
+    if rng.below(6) == 0 { world.notices.push((who, rng.below(last_day + 1))) }
+    on = random_start(edit rng)
+    world.logged.push(on)
+    world.calls.push((who, on))
+  }
+
+  world
+}
+
 fn checked_standing(world: World) -> Standing {
   whole = world.records()
   today = day(world.today)
@@ -427,7 +466,10 @@ fn checked_standing(world: World) -> Standing {
 
   expect found.permitted == world.stages[world.stages_reached(world.today) - 1]
   expect found.earliest_removal == world.forecast()
-  expect found.teams == world.teams().map(who => world.team_row(who))
+  current = world.teams().filter(who => not world.is_former(who))
+  former = Who.all.filter(who => world.is_former(who))
+  expect found.teams == current.map(who => world.team_row(who))
+  expect found.former_users == former.map(who => world.former_row(who))
   expect found.stages.map(one => one.stage) == world.stages
   expect found.outages == world.outage_rows()
   for at, one in found.stages {
@@ -554,10 +596,55 @@ test "the standing matches the model when outages are held and required" {
   expect TrialSituation.all.filter(situation => seen[Int(situation)] < 50) == []
 }
 
+type FormerSituation =
+  | removed
+  | outage_counts
+  | objects
+  | has_extension
+  | called_lately
+  | spoiled_outage
+  | hit_by_outage
+  | had_returned
+  | calls_later
+  | told_later
+
+// Whether it's so of this former user.
+fn World.shows_former(self, situation: FormerSituation, who: Who, found: Standing) -> Bool {
+  held_by = found.stages[found.stages.size - 1].blockers.filter(one => one.team == who.name)
+  match situation {
+    :removed => found.permitted.kind == :removal
+    :outage_counts => found.outages.any(one => one.flaw is none)
+    :objects => held_by.any(one => one.reason is :objection(_, _))
+    :has_extension => held_by.any(one => one.reason is :extension(_))
+    :called_lately => held_by.any(one => one.reason is :recent_call(_))
+    :spoiled_outage => found.outages.any(one => one.flaw == :not_quiet(who.name))
+    :hit_by_outage => found.outages.any(one => one.callers.has(who.name))
+    :had_returned => not @returns(who).is_empty()
+    :calls_later => @calls.any(((team, on)) => team == who and on > @today)
+    :told_later => @notices.any(((team, _)) => team == who)
+  }
+}
+
+test "the standing matches the model when there are former users" {
+  var seen = List.filled(FormerSituation.all.size, 0)
+  for seed in 0..4000 {
+    world = random_leavers(u64(seed))
+    found = checked_standing(world)
+    for who in Who.all.filter(who => world.is_former(who)) {
+      for situation in FormerSituation.all {
+        if world.shows_former(situation, who, found) { seen[Int(situation)] += 1 }
+      }
+    }
+  }
+
+  expect FormerSituation.all.filter(situation => seen[Int(situation)] < 50) == []
+}
+
 // `stet test --for` gives this one new worlds.
 test "the standing matches the model, for any seed" (seed: u64) {
   _ = checked_standing(random_world(seed))
   _ = checked_standing(random_trials(seed))
+  _ = checked_standing(random_leavers(seed))
 }
 
 test "losing a day from the log never makes an outage count" (seed: u64) {
@@ -578,6 +665,11 @@ fn World.standing(self) -> Standing { assess(@records().as_of(day(@today)), day(
 
 // A varied standing, for the report's tests.
 pub fn random_standing(seed: u64) -> Standing {
-  world = if seed % 2 == 0 { random_world(seed) } else { random_trials(seed) }
+  world = match seed % 3 {
+    0 => random_world(seed)
+    1 => random_trials(seed)
+    else => random_leavers(seed)
+  }
+
   world.standing()
 }

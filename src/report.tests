@@ -167,3 +167,9 @@ test "the report has a row for every team" (seed: u64) {
     expect lines[at].starts_with("{row.team} {dates.join(" ")} {row.quiet_days} day")
   }
 }
+
+test "the report has a row for every former user" (seed: u64) {
+  found = random_standing(seed)
+  expect section(text(found), "Former users:")
+    == found.former_users.map(user => "{user.team} last called on {user.last_call}")
+}

@@ -53,3 +53,16 @@ expect_line 'Earliest removal:  2027-01-30, if there are no more calls or gaps i
 expect_line '  (trial outage)  29 days left  outage was held on 2026-12-01'
 [ "$(grep -c '  outage  counts ' out)" = 25 ]
 [ "$(grep -c "  outage  doesn't count: " out)" = 1071 ]
+
+# Another 500 names last called in 2024, and were never told.
+awk 'BEGIN { for (team = 0; team < 500; team++) printf "2024-03-01,left%d,1\n", team }' >> usage.csv
+"$PROGRAM" required.json held.json usage.csv --today 2027-01-01 > out
+expect_line 'Permitted stage:   announced (1 of 3)'
+
+sed 's/"stages"/"former_before": "2026-01-01", &/' required.json > former.json
+"$PROGRAM" former.json held.json usage.csv --today 2027-01-01 > out
+expect_line 'Earliest removal:  2027-01-30, if there are no more calls or gaps in the log'
+expect_line 'Held open by:      team7'
+[ "$(grep -c '^  left.*  last called on 2024-03-01$' out)" = 500 ]
+[ "$(grep -c '^left' out)" = 0 ]
+[ "$(grep -c '  outage  counts ' out)" = 25 ]
