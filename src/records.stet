@@ -57,6 +57,23 @@ pub fn Records.former_user(self, team: Team) -> FormerUser? {
   if last_call < cutoff { FormerUser { team, last_call } } else { none }
 }
 
+// The former users, in order of name.
+pub fn Records.former_users(self) -> List<FormerUser> {
+  claim every team: Team { result.map(user => user.team).has(team) == @is_former(team) }
+  claim is_in_name_order(result.map(user => user.team))
+  claim every user in result { @usage.is_last_call(user.team, user.last_call) }
+
+  @teams().filter_map(team => @former_user(team))
+}
+
+// All the other teams, in order of name.
+pub fn Records.current_teams(self) -> List<Team> {
+  claim every team: Team { result.has(team) == (@names(team) and not @is_former(team)) }
+  claim is_in_name_order(result)
+
+  @teams().filter(team => @former_user(team) is none)
+}
+
 // An outage's `stage` isn't the name of exactly one trial outage stage in the plan.
 pub data UnknownStage { name: Text }
 

@@ -119,23 +119,12 @@ pub fn assess(records: Records, today: Date) -> Standing {
 
   // **The table of teams** has one row for each team but the former users, and every row is true.
   claim if succeeds {
-    listed = result.teams.map(row => row.team)
-    is_in_name_order(listed)
-      and every team: Team {
-        listed.has(team) == (records.names(team) and not records.is_former(team))
-      }
+    result.teams.map(row => row.team) == records.current_teams()
       and every row in result.teams { row.is_true_of(records, today) }
   }
 
   // **The former users** are each listed once, with the date of the last call.
-  claim if succeeds {
-    listed = result.former_users.map(user => user.team)
-    is_in_name_order(listed)
-      and every team: Team { listed.has(team) == records.is_former(team) }
-      and every user in result.former_users {
-        records.usage.is_last_call(user.team, user.last_call)
-      }
-  }
+  claim if succeeds { result.former_users == records.former_users() }
 
   // **The outages** that are listed are those on record, each with the right verdict and callers.
   claim if succeeds {
@@ -288,10 +277,8 @@ pub fn assess(records: Records, today: Date) -> Standing {
     earliest_removal: forecast(stages[stages.size - 1].blockers, today),
     holdouts: teams.filter(team => not blockers.of_team(records, removal, team, today).is_empty()),
     stages,
-    teams: teams
-      .filter(team => records.former_user(team) is none)
-      .map(team => team_standing(records, team, today)),
-    former_users: teams.filter_map(team => records.former_user(team)),
+    teams: records.current_teams().map(team => team_standing(records, team, today)),
+    former_users: records.former_users(),
     outages: held,
   }
 }
