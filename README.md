@@ -1,6 +1,6 @@
 # Feature retirement standing
 
-A library that works out how far an internal feature has moved toward removal, and which teams still hold it open. It keeps a clock for each consuming team, and reports the stage permitted today, the blockers, the earliest removal date, the teams that returned after going quiet and the trial outages that were held. A small command drives it.
+A library that works out how far an internal feature has moved toward removal, and which teams still hold it open. It keeps a clock for each consuming team, and reports the stage permitted today, the blockers, the earliest removal date, the former users, the teams that returned after going quiet and the trial outages that were held. A small command drives it.
 
 ## The command
 
@@ -49,7 +49,7 @@ It lists the blockers of the next stage and of removal. Without `--today` it use
 
 A trial outage may also have `soak_days`, of at least 1, which makes it [required](#required-trial-outages). Every later stage then waits until it has been held and has soaked. No other trial outage may have its name.
 
-The optional `teams` names consumers that the logs may not show. `gone_quiet_days` is how long a team has to be quiet for its next call to be a return, and defaults to removal's `quiet_days`.
+The optional `teams` names consumers that the logs may not show. `gone_quiet_days` is how long a team has to be quiet for its next call to be a return, and defaults to removal's `quiet_days`. `former_before` is a date that stops the wait for [former users](#former-users).
 
 **The events** ([example](example/events.json)) are five lists, in any order.
 
@@ -104,13 +104,34 @@ A stage has soaked `soak_days` after its first outage that counts. An outage cou
 
 | Reason | When |
 |-|-|
-| `TEAM hadn't had its notice` | A team that's known today hadn't had the stage's notice by that day, by its clock as it now stands. So a new team or a withdrawn replacement can undo an outage. |
+| `TEAM hadn't had its notice` | A team that's known today, and isn't a former user, hadn't had the stage's notice by that day, by its clock as it now stands. So a new team or a withdrawn replacement can undo an outage. |
 | `TEAM had objected` | An objection was raised before that day, and wasn't resolved by the end of it. |
 | `DATE is missing` | The log lacks that day, the day before, or one of the stage's quiet days. Today is never missing. |
 | `TEAM wasn't quiet` | It called on one of those quiet days. Calls on the outage's own day don't spoil it. |
 | `STAGE hadn't soaked` | An earlier required stage hadn't soaked by that day. |
 
-Outages of a stage without `soak_days` are judged and listed too, but block nothing.
+A gap on any other day doesn't stop an outage from counting. Outages of a stage without `soak_days` are judged and listed too, but block nothing.
+
+## Former users
+
+A team that left years ago would hold everything at the announcement, as there's nobody to tell. Leave its rows in the log, and give the plan a date:
+
+```json
+"former_before": "2026-01-01",
+```
+
+A **former user** is a name whose last logged call was before that date, that has never been told, and that isn't in the plan's `teams`. A name with no logged call is never one. With that date, and the row `2023-05-02,legacy,7` in its log, the example's report is the same but for one more section after the table:
+
+```text
+Former users:
+  legacy  last called on 2023-05-02
+```
+
+A former user needs no notice or replacement, whether for a stage, for the earliest removal date or for an outage to count. It leaves the table and the returns. If it calls on or after the date, it's an ordinary team again, with all its history.
+
+Its open objection or unexpired extension still holds a stage back, and so does its call on a day that has to be quiet. Choose a date that's well in the past, since an untold name that called just before it gets no notice.
+
+**A call on a missing day can't be seen,** so it may hide a team, or make one look former.
 
 ## The library
 
@@ -157,26 +178,27 @@ fn main() {
 }
 ```
 
-The `Standing` also has `earliest_removal`, `holdouts`, each stage's blockers, each team's clock, quiet run and returns, and `outages`, each with its `callers` and any `flaw` that stops it counting. `assess` fails with `FutureEntry` or `UnknownStage`. `Records.as_of` rewinds to an earlier day. To refuse an unknown stage even in an outage that rewinding drops, as the command does, call `Records.check_outages` first. To build the records from values, write a `Plan` and an `Events` with the files' fields, and fill a `UsageLog.new()` by `add_day` and `add_call`. A value that a file would be refused for then panics, so check outside data first, as with `retirement.Team.of(name)`. `stet doc acme/retirement` lists all of it.
+The `Standing` also has `earliest_removal`, `holdouts`, each stage's blockers, each team's clock, quiet run and returns, `former_users`, each with its `team` and `last_call`, and `outages`, each with its `callers` and any `flaw` that stops it counting. `assess` fails with `FutureEntry` or `UnknownStage`. `Records.as_of` rewinds to an earlier day. To refuse an unknown stage even in an outage that rewinding drops, as the command does, call `Records.check_outages` first. To build the records from values, write a `Plan` and an `Events` with the files' fields, such as `former_before`, and fill a `UsageLog.new()` by `add_day` and `add_call`. A value that a file would be refused for then panics, so check outside data first, as with `retirement.Team.of(name)`. `stet doc acme/retirement` lists all of it.
 
 ## What's proved, and what's only tested
 
-The proofs are about the records as they're given. "Every team" means each one that the records name, and a day with any row counts as fully logged. So a team or a call that an export left out isn't protected.
+The proofs are about the records as they're given. "Every team" means each one that the records name, except that a former user is owed no notice or replacement. A day with any row counts as fully logged. So a team or a call that an export left out isn't protected.
 
 **The standing.** For any records, `assess` doesn't panic. It refuses them exactly when some entry is dated after today, and gives the last such date, or else when an outage doesn't name exactly one trial outage stage, and gives that name. These are proved of each standing that it returns:
-- No stage after the announcement is permitted until every team has had that stage's notice, counted from when it had both been told and had a replacement.
-- Removal isn't permitted while any extension is unexpired, and nor is it or a trial outage while an objection is open.
+- No stage after the announcement is permitted until every team has had that stage's notice, counted from when it had both been told and had a replacement. Whatever `former_before` is, that covers each team that has been told, is in the plan's `teams`, has called on or after that date or has never called.
+- Removal isn't permitted while any extension is unexpired, and nor is it or a trial outage while an objection is open. That includes a former user's.
 - No trial outage or removal is permitted unless yesterday is in the usage log.
-- Every quiet day that the permitted stage needs is in the usage log. For removal, no team has called on those days or since.
+- Every quiet day that the permitted stage needs is in the usage log. For removal, no team or former user has called on those days or since.
 - No stage is permitted until every earlier required stage has had an outage that counts, at least its `soak_days` ago.
 - Every outage on record is listed, and no other, with exactly the teams that called that day. It counts exactly when none of the five reasons applies. So it never counts unless every team had had its notice, and the log has its day (unless that's today), the day before and its quiet days.
 - The permitted stage is the furthest that the rules allow. It and the stages before it have no blockers, and every later one has some.
 - Each stage lists every blocker that holds it back and no other, with the right team, reason and days left. That includes the day on which a soak began, and the first day on which an owed outage can be held.
 - The holdouts are exactly the teams that hold removal back, in order of name.
 - A firm earliest removal date is the first day, from today on, on which the rules would allow removal, if nobody called again, the log had no more gaps and no more outages were held. If there's such a day, it's given.
-- Otherwise the conditional date is the first such day if, today, every team were told and given a replacement and every objection were resolved, and each owed outage were held when first permitted. It's marked as depending on an outage exactly when one is owed. There's no date only if that would be after the year 9999.
-- Each team is listed once, in order of name, with the right dates for its notice, replacement, clock and last call, and its exact quiet run.
-- Each team's returns are exactly its calls after going quiet, oldest first, each with the longest quiet run since the call before it. Its first call in the log is never one.
+- Otherwise the conditional date is the first such day if, today, every team but the former users were told and given a replacement and every objection were resolved, and each owed outage were held when first permitted. It's marked as depending on an outage exactly when one is owed. There's no date only if that would be after the year 9999.
+- The former users are exactly the names that meet the definition above, in order of name, each with the date of its last call. Every name with a logged call is among them or among the teams, and never both.
+- Each other team is listed once, in order of name, with the right dates for its notice, replacement, clock and last call, and its exact quiet run.
+- Each such team's returns are exactly its calls after going quiet, oldest first, each with the longest quiet run since the call before it. Its first call in the log is never one.
 
 **Rewinding** is proved to keep the plan and every entry up to its day, to drop later entries, to undo later withdrawals and resolutions, and to add nothing. `assess` never refuses the result on that day, unless an outage already named an unknown stage.
 
@@ -192,8 +214,8 @@ The proofs are about the records as they're given. "Every team" means each one t
 - The order of a stage's blockers, and that a gap in the log is listed only once.
 - Which reason is given for an outage that doesn't count, and the team, day or stage that it names. Also the order of the outages and of their callers, and that identical entries are listed once.
 - That losing a day from the log never makes an outage count, so long as the same teams are known.
-- The report's text, including its "3 of 5" and its list of the teams that returned.
+- The report's text, including its "3 of 5" and its lists of the teams, the former users and the teams that returned.
 
-The standing is also compared with a day-by-day model on 12,000 random plans and histories, 8,000 of them drawn with outages and soaks, with and without rewinding. A script runs the command on 500 teams with three years of usage and of daily outages.
+The standing is also compared with a day-by-day model on 16,000 random plans and histories, 10,000 of them drawn with outages and soaks and 4,000 with a `former_before`, with and without rewinding. A script runs the command on 500 teams with three years of usage and of daily outages, and then with 500 former users too.
 
-**These are checked at run time,** as the values are made or read: the shape of a plan, the form of a name, the order of an event's dates, that two entries for one release agree on its withdrawal, and that a usage row with calls has a team.
+**These are checked at run time,** as the values are made or read: the shape of a plan, that a required stage doesn't share its name with another trial outage, the form of a name, the order of an event's dates, that two entries for one release agree on its withdrawal, and that a usage row with calls has a team.
