@@ -182,38 +182,40 @@ The `Standing` also has `earliest_removal`, `holdouts`, each stage's blockers, e
 
 ## What's proved, and what's only tested
 
-The proofs are about the records as they're given. "Every team" means each one that the records name, except that a former user is owed no notice or replacement. A day with any row counts as fully logged. So a team or a call that an export left out isn't protected.
+The proofs take the records as they're given, and a day with any row as fully logged. So they don't protect a team whose calls the log lacks. Nor do they check that `former_before` is in the past: with a later date, an untold name that's still calling is a former user, and gets no notice.
 
-**The standing.** For any records, `assess` doesn't panic. It refuses them exactly when some entry is dated after today, and gives the last such date, or else when an outage doesn't name exactly one trial outage stage, and gives that name. These are proved of each standing that it returns:
-- No stage after the announcement is permitted until every team has had that stage's notice, counted from when it had both been told and had a replacement. Whatever `former_before` is, that covers each team that has been told, is in the plan's `teams`, has called on or after that date or has never called.
-- Removal isn't permitted while any extension is unexpired, and nor is it or a trial outage while an objection is open. That includes a former user's.
+Below, a "team" is any name in the records. That includes a former user, except that it's owed no notice or replacement.
+
+**The standing.** For any records, `assess` doesn't panic. If any entry is dated after today, it refuses the records and gives the last such date. Otherwise, if an outage doesn't name exactly one trial outage stage, it refuses them and gives that name. It refuses nothing else. These are proved of each standing that it returns:
+- No stage after the announcement is permitted until every team has had that stage's notice, counted from when it had both been told and had a replacement. Whatever `former_before` is, that covers each team that has been told, is in the plan's `teams`, has a logged call on or after that date, or has no logged call at all.
+- Removal isn't permitted while any team has an unexpired extension. No trial outage or removal is permitted while any team has an open objection.
 - No trial outage or removal is permitted unless yesterday is in the usage log.
-- Every quiet day that the permitted stage needs is in the usage log. For removal, no team or former user has called on those days or since.
+- Every quiet day that the permitted stage needs is in the usage log. For removal, no team has called on those days or since.
 - No stage is permitted until every earlier required stage has had an outage that counts, at least its `soak_days` ago.
-- Every outage on record is listed, and no other, with exactly the teams that called that day. It counts exactly when none of the five reasons applies. So it never counts unless every team had had its notice, and the log has its day (unless that's today), the day before and its quiet days.
+- Every outage on record is listed, and no other, with exactly the teams that called that day. It counts exactly when none of the [five reasons](#required-trial-outages) applies. So it never counts unless every team had had its notice, and the log has its day (unless that's today), the day before and its quiet days.
 - The permitted stage is the furthest that the rules allow. It and the stages before it have no blockers, and every later one has some.
 - Each stage lists every blocker that holds it back and no other, with the right team, reason and days left. That includes the day on which a soak began, and the first day on which an owed outage can be held.
 - The holdouts are exactly the teams that hold removal back, in order of name.
 - A firm earliest removal date is the first day, from today on, on which the rules would allow removal, if nobody called again, the log had no more gaps and no more outages were held. If there's such a day, it's given.
-- Otherwise the conditional date is the first such day if, today, every team but the former users were told and given a replacement and every objection were resolved, and each owed outage were held when first permitted. It's marked as depending on an outage exactly when one is owed. There's no date only if that would be after the year 9999.
-- The former users are exactly the names that meet the definition above, in order of name, each with the date of its last call. Every name with a logged call is among them or among the teams, and never both.
-- Each other team is listed once, in order of name, with the right dates for its notice, replacement, clock and last call, and its exact quiet run.
-- Each such team's returns are exactly its calls after going quiet, oldest first, each with the longest quiet run since the call before it. Its first call in the log is never one.
+- Otherwise the date is conditional. It's the first such day on two assumptions: that today every missing notice and replacement is given and every objection resolved, and that each required outage that's still owed is held when first permitted. It's marked as depending on an outage exactly when one is owed. There's no date only if that would be after the year 9999.
+- The former users are exactly the names that meet [the definition](#former-users), in order of name, each with the date of its last call. Every name with a logged call is among them or in the table of teams, and never both.
+- The table has every team but the former users, once each and in order of name, with the right dates for its notice, replacement, clock and last call, and its exact quiet run.
+- The returns of a team in the table are exactly its calls after going quiet, oldest first, each with the longest quiet run since the call before it. Its first call in the log is never one.
 
 **Rewinding** is proved to keep the plan and every entry up to its day, to drop later entries, to undo later withdrawals and resolutions, and to add nothing. `assess` never refuses the result on that day, unless an outage already named an unknown stage.
 
-**Reading the usage log** is proved from the point where Stet's CSV library hands over a row, both for the library and for the command. Each row is recorded or else the log is refused. The log covers exactly the days that have a row, and has a team's call exactly where a row gives it calls.
+**Reading the usage log** is proved from the point where Stet's CSV library hands over a row's date, team and calls, both for the library and for the command. Each row is recorded or else the log is refused. The log covers exactly the days that have a row, and has a team's call exactly where a row gives it calls.
 
 **The package's `assess`** is proved to give the same standing, or the same refusal, as the function that the command calls, given the same records and day.
 
 **These are only tested:**
-- That every line of the usage log is read and split into the right cells, and that a good log is accepted. Generated logs vary the column order, quoting, padding and line endings, and a simulation fails the disk during a read.
-- That stray quotes can't hide a row inside another row's cell.
+- That every line of the usage log is read as the right date, team and calls, and that a good log is accepted. Generated logs vary the column order, quoting, padding and line endings, and a simulation fails the disk during a read.
+- That stray quotes can't hide a complete row inside another row's cell. They can hide a row that has too few cells, along with its calls.
 - Reading the plan and the events, the command's options, and that the command passes what it read to `assess`.
 - That another project can add the package with no grants, use all of it, and get the command's report from the same three texts. A script runs the commands and the example above as they're shown.
 - The order of a stage's blockers, and that a gap in the log is listed only once.
-- Which reason is given for an outage that doesn't count, and the team, day or stage that it names. Also the order of the outages and of their callers, and that identical entries are listed once.
-- That losing a day from the log never makes an outage count, so long as the same teams are known.
+- Which reason is given for an outage that doesn't count, and the team, day or stage that it names. Also the order of the outages and of their callers, and that identical outages are listed once.
+- That losing a day from the log never makes an outage count, if every team is in the plan's `teams`. Otherwise it can, by hiding a team or making one look former.
 - The report's text, including its "3 of 5" and its lists of the teams, the former users and the teams that returned.
 
 The standing is also compared with a day-by-day model on 16,000 random plans and histories, 10,000 of them drawn with outages and soaks and 4,000 with a `former_before`, with and without rewinding. A script runs the command on 500 teams with three years of usage and of daily outages, and then with 500 former users too.
