@@ -547,3 +547,37 @@ test "a former_before that isn't a date is refused" with scenarios {
     expect ran.exit_code == 2 and ran.stdout == "" and ran.stderr.contains("former_before")
   })
 }
+
+// A log with a column of notes. It has no calls from 2027-01-22 to 2027-01-30, and then these rows,
+// from line 11. Each of its own dates ends with the suffix.
+fn noted_log(suffix: Str, rows: [Text]) -> Text {
+  quiet = List.filled_by(9, at => "{day(21 + at)}{suffix},,0,\n").join("")
+  "date,team,calls,note\n{quiet}{rows.join("\n")}\n"
+}
+
+const open_quote = "usage: a quote isn't closed, on line 11"
+
+test "ditto marks can't hide yesterday's calls, however the dates are written" with scenarios {
+  suffix = each(" 00:00:00", "T00:00:00", "Z", "+01:00")
+  rows = ["2027-01-31{suffix},ads,0,", "2027-01-31{suffix},maps,900,"]
+  with_example(() => {
+    write_file("usage", noted_log(suffix, rows.map(row => row + `"`)))
+    expect run_command("{files} --today 2027-02-01") == refusal(open_quote)
+
+    quoted = noted_log(suffix, rows.map(row => row + `"a, ""b"""`))
+    expect report_with(quoted, "--today 2027-02-01").contains("""
+      Permitted stage: one-hour outage (3 of 5)
+      Earliest removal: 2027-02-11, if there are no more calls or gaps in the log
+      Held open by: maps
+
+      """)
+  })
+}
+
+test "a note of two lines is refused, whether or not it looks like a row" with scenarios {
+  last_line = each(`2027-01-31,maps,900"`, `the wiki"`)
+  with_example(() => {
+    write_file("usage", noted_log("", [`2027-01-31,ads,0,"see`, last_line]))
+    expect run_command("{files} --today 2027-02-01") == refusal(open_quote)
+  })
+}
