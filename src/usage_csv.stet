@@ -58,6 +58,9 @@ pub fn Reader.add_line(edit self, line: [u8]) {
     }
   }
 
+  // Nothing of this line is left open, so the next can't be taken for a part of it.
+  claim if succeeds { not @rows.is_mid_row() }
+
   // Nothing is skipped: the line is parsed, and a row that it ends is either decoded or refused.
   claim csv.LineReader.add_line(_, line) called
   claim if succeeds {

@@ -106,3 +106,16 @@ test "a note that only resembles a row changes nothing" (sample: Sample) {
   lines = grid.map(cells => sample.line(cells[..3] + [note]))
   expect parse(lines.join("\n")) == parse(sample.source())
 }
+
+test "a cell that spans lines is refused where its row begins, whatever it holds" (
+  sample: Sample,
+  position: u8,
+  hidden: Text,
+) {
+  var grid = [header] + sample.rows.map(row => row.cells())
+  at = Int(position) % grid.size
+  edit cell = grid[at][each(0..4)]
+  cell = `"` + cell.replace(`"`, "") + each("\n", "\r\n") + hidden.replace(`"`, `""`) + `"`
+  source = grid.map(cells => sample.line(cells)).join("\n")
+  expect parse(source) fails csv.ParseError { line: at + 1, kind: :unclosed_quote }
+}
