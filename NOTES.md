@@ -16,6 +16,7 @@
 9. No stage is permitted until every earlier required outage has been held and has soaked.
 10. An outage never counts unless every team but the former users had had its notice first, and every day that it needs is in the log.
 11. Nobody drops out of the report unseen: every name with a logged call is in the table or among the former users, and never in both.
+12. Every line of an accepted usage log is read by itself, so no row can hide inside another.
 
 ## Other rules
 - A team is any name in the plan's `teams`, in an event, or on a usage row with calls. Each one has to be told, even if it has only objected, unless it's a former user.
@@ -51,4 +52,4 @@
 - An outage's `stage` is compared exactly, and only with the trial outage stages. The command refuses a wrong one even if `--rewind` would drop that entry.
 - A plan is refused, with the name, if a required stage shares its name with another trial outage stage. Any other stages may share a name.
 - A misspelled field in the plan or the events is refused. Extra columns in the usage log are ignored.
-- A team's name in the usage log can't span lines, since two stray quotes would otherwise hide the rows between them. A quoted cell in an extra column can, unless it looks like such rows: it has a whole row's commas, and a date that stands alone between commas or line ends.
+- A line of the usage log ends with LF or CR LF. A lone CR is refused outside quotes, and is part of the cell inside them.

@@ -65,6 +65,15 @@ To withdraw a replacement or resolve an objection, add the date to its own entry
 
 **The usage log** ([example](example/usage.csv)) is CSV with the columns `date`, `team` and `calls`. A day with no row is missing, and breaks every run of quiet days, so log a day without calls as `2027-01-06,,0`. Count the calls that a trial outage turned away too. A day with any row is logged for every team, so a partly exported day looks complete, and should be left out altogether. A team's first logged call is never a return, so trimming old rows loses returns. It also loses any team that only those rows name. **Trimming the log can undo an outage** too, since an outage counts only while the log has its day and the days before it.
 
+A cell may be quoted, but **no cell can span lines**, in any column or in the header, since two stray quotes would hide the rows between them. Such a log is refused, with the line where that row begins. The log's dates may have any of these forms, and each means the day as it's written. Everywhere else, a date has to be plain.
+
+| Form | Examples |
+|-|-|
+| Plain | `2027-01-31` |
+| With a zone, which is ignored | `2027-01-31Z`, `2027-01-31+01:00`, `2027-01-31-08:00` |
+| With a time of midnight, and no zone | `2027-01-31T00:00:00`, `2027-01-31 00:00:00` |
+| The same, with a fraction that's all zeros | `2027-01-31T00:00:00.000`, `2027-01-31 00:00:00.0` |
+
 NOTES.md has the finer rules.
 
 ## Required trial outages
@@ -204,13 +213,13 @@ Below, a "team" is any name in the records. That includes a former user, except 
 
 **Rewinding** is proved to keep the plan and every entry up to its day, to drop later entries, to undo later withdrawals and resolutions, and to add nothing. `assess` never refuses the result on that day, unless an outage already named an unknown stage.
 
-**Reading the usage log** is proved from the point where Stet's CSV library hands over a row's date, team and calls, both for the library and for the command. Each row is recorded or else the log is refused. The log covers exactly the days that have a row, and has a team's call exactly where a row gives it calls.
+**Reading the usage log** is proved from the point where Stet's CSV library hands over a row's date, team and calls, both for the library and for the command. Each row is recorded or else the log is refused. The log covers exactly the days that have a row, and has a team's call exactly where a row gives it calls. A line is never accepted while that library is still in the middle of a row, so it can't run on into the next.
 
 **The package's `assess`** is proved to give the same standing, or the same refusal, as the function that the command calls, given the same records and day.
 
 **These are only tested:**
 - That every line of the usage log is read as the right date, team and calls, and that a good log is accepted. Generated logs vary the column order, quoting, padding and line endings, and a simulation fails the disk during a read.
-- That stray quotes can't hide a complete row inside another row's cell. They can hide a row that has too few cells, along with its calls.
+- That the refusal of a cell that spans lines gives the right line, and which forms of date are accepted.
 - Reading the plan and the events, the command's options, and that the command passes what it read to `assess`.
 - That another project can add the package with no grants, use all of it, and get the command's report from the same three texts. A script runs the commands and the example above as they're shown.
 - The order of a stage's blockers, and that a gap in the log is listed only once.

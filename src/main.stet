@@ -51,7 +51,7 @@ fn read_usage(file: cli.File) -> UsageLog {
     reader.add_line(line) catch e { fail bad_file(file, "{e}") }
   })
 
-  reader.finish() catch e { fail bad_file(file, "{e}") }
+  reader.finish()
 }
 
 fn run(options: Options) -> Text {

@@ -7,13 +7,9 @@ import ./usage { UsageLog }
 // A row with no calls says only that the log covers its day, so it needs no team. Calls without one
 // are refused, since they'd hold nobody's clock.
 data Row { date: Date, team: Team?, calls: Size }
-  where calls == 0 or team is not none, "calls need a team",
-    not spans_lines(team), "a team can't span lines, so look for a stray quote"
+  where calls == 0 or team is not none, "calls need a team"
 
 Row is csv.Csv
-
-// Two stray quotes make one cell of all the rows between them, whose calls would be lost.
-fn spans_lines(team: Team?) -> Bool { team is some(name) and name.has('\n') }
 
 pub unique type Reader { rows: csv.LineReader, pub readonly log: UsageLog }
 
@@ -61,7 +57,7 @@ pub fn Reader.add_line(edit self, line: [u8]) {
   // Nothing of this line is left open, so the next can't be taken for a part of it.
   claim if succeeds { not @rows.is_mid_row() }
 
-  // Nothing is skipped: the line is parsed, and a row that it ends is either decoded or refused.
+  // Nothing is skipped: the line is parsed, and any row on it is either decoded or refused.
   claim csv.LineReader.add_line(_, line) called
   claim if succeeds {
     after csv.LineReader.add_line(_, _) returned outcome {
@@ -72,7 +68,6 @@ pub fn Reader.add_line(edit self, line: [u8]) {
   match @rows.add_line(line) {
     :row => {
       row = @rows.decode<Row>(csv.RecordOptions { trim_cells: true })
-      @check_quotes(@rows.row)
       if row.calls > 0 and row.team is some(team) {
         @log.add_call(row.date, team)
       } else {
@@ -80,15 +75,18 @@ pub fn Reader.add_line(edit self, line: [u8]) {
       }
     }
     :need_input => @check_header()
-    :invalid(kind) => fail @error(kind)
+    :invalid(kind) => fail csv.ParseError { line: @rows.error_line(), kind }
+  }
+
+  // CSV lets a cell span lines, but then two stray quotes would hide the rows between them.
+  if @rows.is_mid_row() {
+    fail csv.ParseError { line: @rows.line, kind: :unclosed_quote }
   }
 }
 
-// Fails if the input ended inside quotes, which would have swallowed the rows after them.
 pub fn Reader.finish(take self) -> UsageLog {
-  claim if succeeds { identical(result, old @log) }
+  claim identical(result, old @log)
 
-  if @rows.end() is :invalid(kind) { fail @error(kind) }
   take @log
 }
 
@@ -100,33 +98,6 @@ fn Reader.check_header(self) {
       fail csv.RecordError { column, line: @rows.line, message: "isn't in the header" }
     }
   }
-
-  @check_quotes(@rows.names)
-}
-
-// Stray quotes in an extra column are valid CSV, but would lose the calls between them.
-fn Reader.check_quotes(self, cells: [Text]) {
-  if cells.any(cell => holds_row(cell, cells.size)) {
-    fail csv.RecordError {
-      column: "",
-      line: @rows.line,
-      message: "a cell runs on into another row, so look for a stray quote",
-    }
-  }
-}
-
-const cell_ends = ascii_set(",\n")
-
-// From a column to the same one on a later line, there's a whole row's commas, and a date that
-// stands alone between them. That tells such a cell from a note of several lines.
-fn holds_row(cell: Str, columns: Size) -> Bool {
-  cell.has('\n')
-    and cell.count(",") >= columns - 1
-    and cell.split_in(cell_ends).any(piece => Date.parse(piece.trim()) is not none)
-}
-
-fn Reader.error(self, kind: csv.ErrorKind) -> csv.ParseError {
-  csv.ParseError { line: @rows.error_line(), kind }
 }
 
 pub fn parse(source: Str) -> UsageLog {

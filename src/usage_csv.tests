@@ -19,6 +19,16 @@ test "columns go by name, and others are ignored" {
   expect parse("calls, region, date, team\r\n\r\n1, eu, 2027-01-01, ads\r\n") == log_of("ads", "x")
 }
 
+test "a date may have a zone or a midnight time, and is the day as it's written" {
+  suffix = each("", "Z", "+14:00", "-08:00", "T00:00:00", " 00:00:00", "T00:00:00.000")
+  expect parse("date,team,calls\n2027-01-01{suffix},ads,1") == log_of("ads", "x")
+}
+
+test "a date can't have both, or any other time" {
+  suffix = each("T00:00:00Z", " 00:00:00+01:00", "T00:00:01", "T00:00")
+  expect parse("date,team,calls\n2027-01-01{suffix},ads,1") fails csv.RecordError { line: 2, .. }
+}
+
 test "a row that can't be trusted is refused, with its line" {
   row = each(
     "2027-01-01,,5",
@@ -69,16 +79,19 @@ test "a bad row is refused wherever it is" (sample: Sample, position: u8, is_sho
 
 test "two stray quotes in the team column can't swallow the calls between them" {
   rows = "2027-01-01,\"ads,0\n2027-01-01,maps,9\n2027-01-01,mail\",{each(0, 1)}\n"
-  expect complaint(rows) == "a team can't span lines, so look for a stray quote, on line 2"
+  expect complaint(rows) == "a quote isn't closed, on line 2"
 }
 
-test "a column that's ignored may span lines" {
-  expect parse("date,team,calls,note\n2027-01-01,ads,1,\"a\nb\"\n") == log_of("ads", "x")
+test "even a column that's ignored can't span lines" {
+  expect parse("date,team,calls,note\n\n2027-01-01,ads,1,\"a\nb\"\n") fails csv.ParseError {
+    line: 3,
+    kind: :unclosed_quote,
+  }
 }
 
 test "two ditto marks in a column of notes can't swallow the calls between them" {
   source = "date,team,calls,note\n2027-01-01,ads,0,\"\n2027-01-01,maps,900,\"\n"
-  expect parse(source) fails csv.RecordError { line: 2, .. }
+  expect parse(source) fails csv.ParseError { line: 2, kind: :unclosed_quote }
 }
 
 test "a pair of stray quotes is refused, whichever rows and column it's in" (
@@ -99,8 +112,8 @@ test "a pair of stray quotes is refused, whichever rows and column it's in" (
 test "a note that only resembles a row changes nothing" (sample: Sample) {
   note = each(
     `"2027-01-01,maps,9,7"`,
-    "\"Moves on:\n2027-01-31\"",
-    "\"ads, mail, maps, and payroll\nmove on 2027-01-31, they say\"",
+    `"Moves on: ""2027-01-31"""`,
+    `"ads, mail, maps, and payroll move on 2027-01-31, they say"`,
   )
   grid = [header] + sample.rows.map(row => row.cells())
   lines = grid.map(cells => sample.line(cells[..3] + [note]))
