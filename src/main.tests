@@ -581,3 +581,33 @@ test "a note of two lines is refused, whether or not it looks like a row" with s
     expect run_command("{files} --today 2027-02-01") == refusal(open_quote)
   })
 }
+
+fn billing_log() -> List<u8> { concat([usage_file, "2027-01-06,billing,5000\n"]) }
+
+test "a former_before after today is refused, or left out by rewinding" with scenarios {
+  date = each("2072-01-01", "2027-01-08")
+  with_example(() => {
+    write_file("plan", plan_from(date))
+    write_file("usage", billing_log())
+    advice = "correct it, or pass --rewind to leave out later entries"
+    expect run_command("{files} --today 2027-01-07")
+      == refusal("an entry is dated {date}, which is after 2027-01-07: {advice}")
+
+    rewound = report_with(billing_log(), "--today 2027-01-07 --rewind")
+    expect not rewound.contains("Former users:")
+    expect rewound.contains("""
+      Permitted stage: announced (1 of 5)
+      Earliest removal: no date yet (2027-02-21 if all that needs action is settled today)
+      """)
+    expect rewound.contains("Blocking warnings:\nbilling needs action hasn't been told\n")
+  })
+}
+
+test "a former_before of today is accepted, and kept by rewinding" with scenarios {
+  options = each("--today 2027-01-07", "--today 2027-01-07 --rewind")
+  with_example(() => {
+    write_file("plan", plan_from("2027-01-07"))
+    expect report_with(billing_log(), options)
+      .contains("Former users:\nbilling last called on 2027-01-06\n")
+  })
+}
