@@ -36,6 +36,7 @@ data World {
 }
 
 const last_day = 15
+const last_cutoff = last_day + 2
 
 fn World.has_happened(self, on: Int?) -> Bool { on is some(known) and known <= @today }
 fn World.called(self, who: Who, on: Int) -> Bool { @has_happened(on) and @calls.has((who, on)) }
@@ -55,6 +56,7 @@ fn World.teams(self) -> List<Who> {
 
 fn World.has_entry(self, on: Int) -> Bool {
   @logged.has(on)
+    or @former_before == on
     or @notices.any(((_, sent)) => sent == on)
     or @releases.any(one => one.out == on or one.withdrawn == on)
     or @disputes.any(one => one.raised == on or one.resolved == on)
@@ -80,7 +82,8 @@ fn World.last_call(self, who: Who) -> Int? { days_where(@today, on => @called(wh
 
 fn World.is_former(self, who: Who) -> Bool {
   cutoff = @former_before else return false
-  @last_call(who) is some(last)
+  @has_happened(cutoff)
+    and @last_call(who) is some(last)
     and last < cutoff
     and not @is_told(who, @today)
     and not @planned.has(who)
@@ -439,7 +442,7 @@ fn random_trials(seed: u64) -> World {
 fn random_leavers(seed: u64) -> World {
   var world = if seed % 2 == 0 { random_world(seed) } else { random_trials(seed) }
   var rng = random.new(seed +% 1)
-  world.former_before = rng.below(last_day + 3)
+  world.former_before = rng.below(last_cutoff + 1)
   for _ in 0..2 {
     who = Who.all[rng.below(Who.all.size)]
     world.planned.retain(team => team != who)
@@ -457,7 +460,7 @@ fn checked_standing(world: World) -> Standing {
   whole = world.records()
   today = day(world.today)
   found = assess(whole.as_of(today), today)
-  if days_where(last_day, on => world.has_entry(on)).last() is some(latest)
+  if days_where(last_cutoff, on => world.has_entry(on)).last() is some(latest)
       and latest > world.today {
     expect assess(whole, today) fails standing.FutureEntry { date: day(latest) }
   } else {

@@ -121,13 +121,24 @@ pub fn Records.latest_entry(self) -> Date? {
   dates.max()
 }
 
-// Whether all that's on record had happened by the day with this number.
-pub spec fn Records.ends_by(self, day: Int) -> Bool { @events.ends_by(day) and @usage.ends_by(day) }
+// Whether all that's on record had happened, and any `former_before` had come, by the day with this
+// number.
+pub spec fn Records.ends_by(self, day: Int) -> Bool {
+  @events.ends_by(day)
+    and @usage.ends_by(day)
+    and (@plan.former_before is none or is_by(@plan.former_before, day))
+}
 
 // The records as they stood at the end of a day, without anything that happened later.
 pub fn Records.as_of(self, date: Date) -> Records {
-  // **Rewinding** keeps the plan and all that had happened by then, and adds nothing.
-  claim result.plan == @plan
+  // **Rewinding** keeps the plan, but for a later `former_before`, and all that had happened by
+  // then. It adds nothing.
+  claim result.plan
+    == if is_by(@plan.former_before, date.day_number()) {
+      @plan
+    } else {
+      Plan { ..@plan, former_before: none }
+    }
   claim result.events.is_rewound_from(@events, date)
   claim result.usage.is_rewound_from(@usage, date)
 

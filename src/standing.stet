@@ -200,6 +200,11 @@ pub fn assess(records: Records, today: Date) -> Standing {
     }
   }
 
+  // Whatever the plan says, a name that's calling today isn't taken to have left.
+  claim if succeeds {
+    every user in result.former_users { not records.usage.called(user.team, now) }
+  }
+
   // Nobody that has called drops out of the standing unseen, or is in it twice.
   claim if succeeds {
     every team: Team {
