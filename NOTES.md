@@ -2,7 +2,6 @@
 
 ## Open questions about the spec
 - Should a former user's objection, extension or recent call still hold a stage back? They do, since rules 2 to 4 outrank the ticket that added former users. It's let off only its notice and its replacement.
-- Should a `former_before` that's after today be refused? It's accepted, as rewinding needs. But until that day, an untold name that's still calling is a former user, and gets no notice before a warning, or an outage with no quiet days.
 
 ## Rules that must always hold
 1. My team's notice period doesn't start until we've been told and there's a replacement that we can use, and no stage comes before we've had all its notice. Only a former user goes without, so never a team that has been told, is in the plan's `teams`, or has called on or after `former_before`.
@@ -23,7 +22,7 @@
 - A former user is a name whose last logged call was before the plan's `former_before`, that has never been told, and that isn't in the plan's `teams`. An objection, an extension or a replacement of its own doesn't change that.
 - A former user that holds a stage back, by an objection, an extension or a call on a quiet day, is named as a blocker and a holdout, though it isn't in the table.
 - A former user's objection or call spoils an outage as any team's does, and it's listed among those that called on an outage's day.
-- Rewinding keeps `former_before`, and finds the former users from the calls and notices up to that day.
+- Rewinding to `former_before` or later keeps it, and finds the former users from the entries up to that day.
 - Team names are compared exactly, so `Ads` and `ads` are two teams. A name can't be blank, or begin or end with a space.
 - A clock runs from the team's first notice and its first replacement that hasn't been withdrawn. Reminders and later releases don't restart it.
 - Two replacements with the same name and release date, which some team can use both of, have to agree on `withdrawn`. Entries that differ in name or release date are separate replacements, and withdrawing one leaves the other.

@@ -138,7 +138,7 @@ Former users:
 
 A former user needs no notice or replacement, whether for a stage, for the earliest removal date or for an outage to count. It leaves the table and the returns. If it calls on or after the date, it's an ordinary team again, with all its history.
 
-Its open objection or unexpired extension still holds a stage back, and so does its call on a day that has to be quiet. Choose a date that's well in the past, since an untold name that called just before it gets no notice.
+Its open objection or unexpired extension still holds a stage back, and so does its call on a day that has to be quiet. Choose a date that's well in the past, since an untold name that called just before it gets no notice. Today's date is accepted, but one after today is refused like any later entry. Rewinding to a day before it leaves it out, so that day has no former users.
 
 **A call on a missing day can't be seen,** so it may hide a team, or make one look former.
 
@@ -191,11 +191,11 @@ The `Standing` also has `earliest_removal`, `holdouts`, each stage's blockers, e
 
 ## What's proved, and what's only tested
 
-The proofs take the records as they're given, and a day with any row as fully logged. So they don't protect a team whose calls the log lacks. Nor do they check that `former_before` is in the past: with a later date, an untold name that's still calling is a former user, and gets no notice.
+The proofs take the records as they're given, and a day with any row as fully logged. So they don't protect a team whose calls the log lacks. Nor do they check that `former_before` is well in the past: with today's date, an untold name that called yesterday is a former user, and gets no notice.
 
 Below, a "team" is any name in the records. That includes a former user, except that it's owed no notice or replacement.
 
-**The standing.** For any records, `assess` doesn't panic. If any entry is dated after today, it refuses the records and gives the last such date. Otherwise, if an outage doesn't name exactly one trial outage stage, it refuses them and gives that name. It refuses nothing else. These are proved of each standing that it returns:
+**The standing.** For any records, `assess` doesn't panic. If any entry, or `former_before`, is dated after today, it refuses the records and gives the last such date. Otherwise, if an outage doesn't name exactly one trial outage stage, it refuses them and gives that name. It refuses nothing else. These are proved of each standing that it returns:
 - No stage after the announcement is permitted until every team has had that stage's notice, counted from when it had both been told and had a replacement. Whatever `former_before` is, that covers each team that has been told, is in the plan's `teams`, has a logged call on or after that date, or has no logged call at all.
 - Removal isn't permitted while any team has an unexpired extension. No trial outage or removal is permitted while any team has an open objection.
 - No trial outage or removal is permitted unless yesterday is in the usage log.
@@ -211,7 +211,7 @@ Below, a "team" is any name in the records. That includes a former user, except 
 - The table has every team but the former users, once each and in order of name, with the right dates for its notice, replacement, clock and last call, and its exact quiet run.
 - The returns of a team in the table are exactly its calls after going quiet, oldest first, each with the longest quiet run since the call before it. Its first call in the log is never one.
 
-**Rewinding** is proved to keep the plan and every entry up to its day, to drop later entries, to undo later withdrawals and resolutions, and to add nothing. `assess` never refuses the result on that day, unless an outage already named an unknown stage.
+**Rewinding** is proved to drop later entries and a later `former_before`, to keep the other entries and the rest of the plan, to undo later withdrawals and resolutions, and to add nothing. `assess` never refuses the result on that day, unless an outage already named an unknown stage.
 
 **Reading the usage log** is proved from the point where Stet's CSV library hands over a row's date, team and calls, both for the library and for the command. Each row is recorded or else the log is refused. The log covers exactly the days that have a row, and has a team's call exactly where a row gives it calls. A line is never accepted while that library is still in the middle of a row, so it can't run on into the next.
 

@@ -173,6 +173,6 @@ pub fn Events.as_of(self, date: Date) -> Events {
   }
 }
 
-fn unless_after(end: Date?, date: Date) -> Date? {
+pub fn unless_after(end: Date?, date: Date) -> Date? {
   if (try end) <= date { end } else { none }
 }

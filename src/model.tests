@@ -442,7 +442,8 @@ fn random_trials(seed: u64) -> World {
 fn random_leavers(seed: u64) -> World {
   var world = if seed % 2 == 0 { random_world(seed) } else { random_trials(seed) }
   var rng = random.new(seed +% 1)
-  world.former_before = rng.below(last_cutoff + 1)
+  cutoff = rng.below(last_cutoff + 1)
+  world.former_before = if rng.below(4) > 0 { min(cutoff, world.today) } else { cutoff }
   for _ in 0..2 {
     who = Who.all[rng.below(Who.all.size)]
     world.planned.retain(team => team != who)

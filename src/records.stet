@@ -1,6 +1,6 @@
 // All that's on record about one feature.
 import time { Date, DayNumber }
-import ./events { Events, is_by }
+import ./events { Events, is_by, unless_after }
 import ./plan { Plan, Team }
 import ./usage { UsageLog }
 
@@ -100,7 +100,8 @@ pub fn Records.check_outages(self) fails UnknownStage {
   }
 }
 
-// The date of the last thing that's logged as having happened. An extension's end isn't one.
+// The date of the last thing that's logged as having happened, or `former_before` if that's later.
+// An extension's end doesn't count.
 pub fn Records.latest_entry(self) -> Date? {
   claim every day: Int { @ends_by(day) == (result is none or is_by(result, day)) }
 
@@ -110,6 +111,7 @@ pub fn Records.latest_entry(self) -> Date? {
     + @events.extensions.map(extension => extension.granted)
     + @events.outages.map(outage => outage.held)
     + @usage.logged.map(day => Date.from_day_number(day))
+    + [@plan.former_before].filter_map(date => date)
 
   // Each kind of entry is among them. Without these steps, the proof is slow.
   prove every notice in @events.notices { dates.has(notice.sent) }
@@ -139,6 +141,7 @@ pub fn Records.as_of(self, date: Date) -> Records {
     } else {
       Plan { ..@plan, former_before: none }
     }
+
   claim result.events.is_rewound_from(@events, date)
   claim result.usage.is_rewound_from(@usage, date)
 
@@ -146,5 +149,7 @@ pub fn Records.as_of(self, date: Date) -> Records {
   claim result.ends_by(date.day_number())
   claim if @knows_every_stage() { result.knows_every_stage() }
 
-  Records { plan: copy @plan, events: @events.as_of(date), usage: @usage.as_of(date) }
+  var plan = copy @plan
+  plan.former_before = unless_after(plan.former_before, date)
+  Records { plan, events: @events.as_of(date), usage: @usage.as_of(date) }
 }

@@ -38,6 +38,7 @@ type Entry =
   | resolution
   | extension
   | outage
+  | former_before
 
 // The same records, with one more thing that happened on day 5.
 fn with_entry(take records: Records, entry: Entry) -> Records {
@@ -52,6 +53,7 @@ fn with_entry(take records: Records, entry: Entry) -> Records {
     :resolution => logs.objections[0].resolved = day(5)
     :extension => logs.extensions.push(Extension { team: "ads", granted: day(5), through: day(9) })
     :outage => logs.outages.push(Outage { stage: "brownout", held: day(5) })
+    :former_before => records.plan.former_before = day(5)
   }
 
   records

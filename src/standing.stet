@@ -48,8 +48,9 @@ pub data TeamStanding {
   returns: List<Return>,
 }
 
-// Something is logged as having happened after today. That's refused, since skipping it could hide
-// a call or an extension with a mistyped date. To look at a past day, use `Records.as_of`.
+// An entry, or the plan's `former_before`, is after today. That's refused, since a mistyped date
+// could hide a call or an extension, or cost a team its notice. To look at a past day, use
+// `Records.as_of`.
 pub data FutureEntry { date: Date }
 
 pub fn assess(records: Records, today: Date) -> Standing {

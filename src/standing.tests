@@ -151,10 +151,21 @@ test "a former user's extension still holds off removal" {
   expect [9, 10].map(today => stage_on(records, today)) == ["brownout", "removed"]
 }
 
-test "a recent or future former_before doesn't cut the quiet days short" {
+test "a recent former_before doesn't cut the quiet days short" {
   var records = legacy_records("x.........", 9)
-  records.plan.former_before = day(each(10, 11, 100_000))
+  records.plan.former_before = day(10)
   expect assess(records, day(10)).stages[3].blockers
     == [Blocker { team: "legacy", reason: :recent_call(day(9)), days_left: 3 }]
   expect removal_seen_from(records, 10) == :on(day(13))
+}
+
+test "a future former_before is refused, and rewinding gives every name its notice" {
+  var records = legacy_records("x.........", 9)
+  date = day(each(11, 100_000))
+  records.plan.former_before = date
+  expect assess(records, day(10)) fails FutureEntry { date }
+  expect assess(records.as_of(day(10)), day(10)).stages[3].blockers == [
+    Blocker { team: "legacy", reason: :not_told, days_left: 8 },
+    Blocker { team: "legacy", reason: :recent_call(day(9)), days_left: 3 },
+  ]
 }
