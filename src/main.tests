@@ -611,3 +611,43 @@ test "a former_before of today is accepted, and kept by rewinding" with scenario
       .contains("Former users:\nbilling last called on 2027-01-06\n")
   })
 }
+
+// The report with a `former_before` of 2026-01-01, legacy's old call, and this entry in that list.
+fn legacy_report(list: Str, entry: Str) -> Text {
+  write_file("plan", plan_from("2026-01-01"))
+  write_file("events", events_file.replace("\"{list}\": [", "\"{list}\": [{entry},"))
+  report_with(legacy_log(), "--today 2027-01-07")
+}
+
+const legacy_row = "\nlegacy - 2026-11-16 - 2023-05-02 8 days\n"
+const legacy_as_former = "\nFormer users:\nlegacy last called on 2023-05-02\n"
+
+test "a name that was granted an extension on or after former_before isn't former" with scenarios {
+  (granted, is_former) = each(("2027-01-02", false), ("2026-01-01", false), ("2025-12-31", true))
+  extension = `{"team": "legacy", "through": "2027-03-01", "granted": "` + granted + `"}`
+  (stage, removal) = if is_former {
+    ("one-hour outage (3 of 5)", "2027-03-02, if there are no more calls or gaps in the log")
+  } else {
+    ("announced (1 of 5)", "no date yet (2027-03-02 if all that needs action is settled today)")
+  }
+
+  with_example(() => {
+    printed = legacy_report("extensions", extension)
+    expect printed.contains("Permitted stage: {stage}\nEarliest removal: {removal}\n")
+    expect printed.contains(legacy_as_former) == is_former
+    expect printed.contains(legacy_row) != is_former
+  })
+}
+
+test "a name that objected on or after former_before isn't former" with scenarios {
+  (dates, is_former, stage) = each(
+    (`"raised": "2026-01-01", "resolved": "2026-01-05"`, false, "announced (1 of 5)"),
+    (`"raised": "2025-12-31"`, true, "warnings (2 of 5)"),
+  )
+  with_example(() => {
+    printed = legacy_report("objections", `{"team": "legacy", "reason": "", ` + dates + `}`)
+    expect printed.contains("Permitted stage: {stage}\n")
+    expect printed.contains(legacy_as_former) == is_former
+    expect printed.contains(legacy_row) != is_former
+  })
+}
