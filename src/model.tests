@@ -87,6 +87,8 @@ fn World.is_former(self, who: Who) -> Bool {
     and last < cutoff
     and not @is_told(who, @today)
     and not @planned.has(who)
+    and not @disputes.any(one => one.who == who and cutoff <= one.raised <= @today)
+    and not @grants.any(one => one.who == who and cutoff <= one.granted <= @today)
 }
 
 // The days from day 0 through `last` that pass the test.

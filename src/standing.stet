@@ -190,8 +190,8 @@ pub fn assess(records: Records, today: Date) -> Standing {
     }
   }
 
-  // A team that we've told or planned for, that has called lately or that never has, gets its
-  // notice.
+  // A team gets its notice if we've told it or planned for it, if it has lately called, objected or
+  // been granted an extension, or if it has never called.
   claim if succeeds and result.permitted.kind != :announcement {
     every team: Team {
       if is_owed_notice(records, team) {
@@ -291,13 +291,20 @@ pub fn assess(records: Records, today: Date) -> Standing {
 
 // Who must never go without notice, put without the rule on former users.
 spec fn is_owed_notice(records: Records, team: Team) -> Bool {
-  cutoff = records.plan.former_before
   records.plan.teams.has(team)
     or any notice in records.events.notices { notice.team == team }
-    or any day: DayNumber {
-      records.usage.called(team, day) and (cutoff is none or is_by(cutoff, day))
+    or any day: DayNumber { records.usage.called(team, day) and is_recent(records, day) }
+    or any one in records.events.objections {
+      one.team == team and is_recent(records, one.raised.day_number())
+    }
+    or any one in records.events.extensions {
+      one.team == team and is_recent(records, one.granted.day_number())
     }
     or (records.names(team) and every day: DayNumber { not records.usage.called(team, day) })
+}
+
+spec fn is_recent(records: Records, day: Int) -> Bool {
+  records.plan.former_before is none or is_by(records.plan.former_before, day)
 }
 
 fn stage_standings(records: Records, histories: [History], today: Date) -> List<StageStanding> {
