@@ -1,10 +1,10 @@
 # Notes
 
 ## Open questions about the spec
-- Should a former user's objection, extension or recent call still hold a stage back? They do, since rules 2 to 4 outrank the ticket that added former users. It's let off only its notice and its replacement.
+None.
 
 ## Rules that must always hold
-1. My team's notice period doesn't start until we've been told and there's a replacement that we can use, and no stage comes before we've had all its notice. Only a former user goes without, so never a team that has been told, is in the plan's `teams`, or has called on or after `former_before`.
+1. My team's notice period doesn't start until we've been told and there's a replacement that we can use, and no stage comes before we've had all its notice. Only a former user goes without, so never a team that has been told, is in the plan's `teams`, or has called, objected or been granted an extension on or after `former_before`.
 2. The feature isn't removed while any team has an unexpired extension, even a former user.
 3. A day that's missing from the usage log never counts as quiet, and the feature isn't removed until every team, and every former user, has had the whole run of quiet days.
 4. There's no trial outage or removal while an objection is open, even a former user's.
@@ -19,7 +19,7 @@
 
 ## Other rules
 - A team is any name in the plan's `teams`, in an event, or on a usage row with calls. Each one has to be told, even if it has only objected, unless it's a former user.
-- A former user is a name whose last logged call was before the plan's `former_before`, that has never been told, and that isn't in the plan's `teams`. An objection, an extension or a replacement of its own doesn't change that.
+- Only the day on which an objection was raised, or an extension granted, is compared with `former_before`. A later resolution or expiry leaves a name former, and so does a replacement of its own.
 - A former user that holds a stage back, by an objection, an extension or a call on a quiet day, is named as a blocker and a holdout, though it isn't in the table.
 - A former user's objection or call spoils an outage as any team's does, and it's listed among those that called on an outage's day.
 - Rewinding to `former_before` or later keeps it, and finds the former users from the entries up to that day.

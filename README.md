@@ -129,16 +129,16 @@ A team that left years ago would hold everything at the announcement, as there's
 "former_before": "2026-01-01",
 ```
 
-A **former user** is a name whose last logged call was before that date, that has never been told, and that isn't in the plan's `teams`. A name with no logged call is never one. With that date, and the row `2023-05-02,legacy,7` in its log, the example's report is the same but for one more section after the table:
+A **former user** is a name whose last logged call was before that date, that has never been told, that isn't in the plan's `teams`, and that hasn't raised an objection or been granted an extension on or after that date. A name with no logged call is never one. With that date, and the row `2023-05-02,legacy,7` in its log, the example's report is the same but for one more section after the table:
 
 ```text
 Former users:
   legacy  last called on 2023-05-02
 ```
 
-A former user needs no notice or replacement, whether for a stage, for the earliest removal date or for an outage to count. It leaves the table and the returns. If it calls on or after the date, it's an ordinary team again, with all its history.
+A former user needs no notice or replacement, whether for a stage, for the earliest removal date or for an outage to count. It leaves the table and the returns. If it calls, objects or is granted an extension on or after the date, it's an ordinary team again, with all its history. It stays one once that objection is resolved or that extension has expired.
 
-Its open objection or unexpired extension still holds a stage back, and so does its call on a day that has to be quiet. Choose a date that's well in the past, since an untold name that called just before it gets no notice. Today's date is accepted, but one after today is refused like any later entry. Rewinding to a day before it leaves it out, so that day has no former users.
+An earlier objection or extension leaves it former, but still holds a stage back while it's open or unexpired. So does its call on a day that has to be quiet. Choose a date that's well in the past, since an untold name that called just before it gets no notice. Today's date is accepted, but one after today is refused like any later entry. Rewinding to a day before it leaves it out, so that day has no former users.
 
 **A call on a missing day can't be seen,** so it may hide a team, or make one look former.
 
@@ -196,7 +196,7 @@ The proofs take the records as they're given, and a day with any row as fully lo
 Below, a "team" is any name in the records. That includes a former user, except that it's owed no notice or replacement.
 
 **The standing.** For any records, `assess` doesn't panic. If any entry, or `former_before`, is dated after today, it refuses the records and gives the last such date. Otherwise, if an outage doesn't name exactly one trial outage stage, it refuses them and gives that name. It refuses nothing else. These are proved of each standing that it returns:
-- No stage after the announcement is permitted until every team has had that stage's notice, counted from when it had both been told and had a replacement. Whatever `former_before` is, that covers each team that has been told, is in the plan's `teams`, has a logged call on or after that date, or has no logged call at all.
+- No stage after the announcement is permitted until every team has had that stage's notice, counted from when it had both been told and had a replacement. Whatever `former_before` is, that covers each team that has been told, is in the plan's `teams`, has called, objected or been granted an extension on or after that date, or has no logged call at all.
 - Removal isn't permitted while any team has an unexpired extension. No trial outage or removal is permitted while any team has an open objection.
 - No trial outage or removal is permitted unless yesterday is in the usage log.
 - Every quiet day that the permitted stage needs is in the usage log. For removal, no team has called on those days or since.

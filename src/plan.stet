@@ -51,7 +51,8 @@ pub data Plan {
   // Teams that are known to depend on the feature, even if no log shows it.
   teams: List<Team> = [],
   gone_quiet_days: QuietSpell? = none,
-  // A name that last called before this needs no notice, unless it has been told or is in `teams`.
+  // A name that last called before this needs no notice, unless it has been told, is in `teams`, or
+  // objected or was granted an extension on or after this.
   former_before: Date? = none,
 }
 

@@ -40,6 +40,8 @@ pub spec fn Records.is_former(self, team: Team) -> Bool {
   cutoff = @plan.former_before else return false
   not @plan.teams.has(team)
     and every notice in @events.notices { notice.team != team }
+    and every one in @events.objections { one.team != team or one.raised < cutoff }
+    and every one in @events.extensions { one.team != team or one.granted < cutoff }
     and any day: DayNumber { @usage.called(team, day) }
     and every day: DayNumber { not @usage.called(team, day) or day < cutoff.day_number() }
 }
@@ -54,7 +56,10 @@ pub fn Records.former_user(self, team: Team) -> FormerUser? {
   cutoff = try @plan.former_before
   if @plan.teams.has(team) or @events.notices.any(notice => notice.team == team) { return none }
   last_call = try @usage.last_call(team)
-  if last_call < cutoff { FormerUser { team, last_call } } else { none }
+  is_active = last_call >= cutoff
+    or @events.objections.any(one => one.team == team and one.raised >= cutoff)
+    or @events.extensions.any(one => one.team == team and one.granted >= cutoff)
+  if is_active { none } else { FormerUser { team, last_call } }
 }
 
 // The former users, in order of name.

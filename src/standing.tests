@@ -137,7 +137,12 @@ test "a former user needs no notice or replacement, until it calls again" {
 
 test "a former user's objection still holds off outages, and asks for no notice" {
   var records = legacy_records("x.........", -30)
-  records.events.objections.push(Objection { team: "legacy", raised: day(1), reason: "yearly job" })
+  records.events.objections.push(Objection {
+    team: "legacy",
+    raised: day(-30),
+    reason: "yearly job",
+  })
+
   expect stage_on(records, 10) == "warnings"
   expect assess(records, day(10)).holdouts == ["legacy"]
   expect removal_seen_from(records, 10) == :if_settled(day(10))
@@ -147,8 +152,14 @@ test "a former user's objection still holds off outages, and asks for no notice"
 
 test "a former user's extension still holds off removal" {
   var records = legacy_records("x.........", -30)
-  records.events.extensions.push(Extension { team: "legacy", granted: day(1), through: day(9) })
+  records.events.extensions.push(Extension { team: "legacy", granted: day(-30), through: day(9) })
   expect [9, 10].map(today => stage_on(records, today)) == ["brownout", "removed"]
+}
+
+test "a recent extension earns a name its notice, even once it has expired" {
+  var records = legacy_records("x.........", -30)
+  records.events.extensions.push(Extension { team: "legacy", granted: day(5), through: day(6) })
+  expect [4, 5, 10].map(today => stage_on(records, today)) == ["brownout", "announced", "announced"]
 }
 
 test "a recent former_before doesn't cut the quiet days short" {
