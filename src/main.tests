@@ -651,3 +651,32 @@ test "a name that objected on or after former_before isn't former" with scenario
     expect printed.contains(legacy_row) != is_former
   })
 }
+
+fn later_refusal(entry: Str, today: Str) -> CommandResult {
+  advice = "correct it, or pass --rewind to leave out later entries"
+  refusal("{entry}, which is after {today}: {advice}")
+}
+
+fn rewound_line(entry: Str) -> Text { "\nRewound: {entry}, the latest date that was left out\n" }
+
+// The example's log, with no calls from 2027-01-07 to 2027-01-31.
+fn january_log() -> List<u8> {
+  concat([usage_file, List.filled_by(25, at => "{day(6 + at)},,0\n").join("")])
+}
+
+test "a mistyped objection is named, whether it's refused or rewound" with scenarios {
+  objection = `{"team": "ads", "raised": "2027-12-20", "reason": ""},`
+  entry = "events: the entry for ads in objections is dated 2027-12-20"
+  command = "{files} --today 2027-02-01"
+  with_example(() => {
+    write_file("usage", january_log())
+    without = run_command(command)
+    expect without.stdout.contains("Permitted stage:   removal (5 of 5)\n")
+    expect run_command("{command} --rewind") == without
+
+    write_file("events", events_file.replace(`"objections": [`, `"objections": [` + objection))
+    expect run_command(command) == later_refusal(entry, "2027-02-01")
+    expect run_command("{command} --rewind")
+      == CommandResult { stdout: without.stdout + rewound_line(entry) }
+  })
+}
