@@ -1,6 +1,7 @@
 // These tests run the real main on a simulated machine.
 import json
 import server/scenarios { CommandResult, run_command, write_file }
+import ./events { Extension, Notice, Objection, Outage, Replacement }
 import ./helpers { day }
 import ./usage_samples { Sample }
 
@@ -678,5 +679,75 @@ test "a mistyped objection is named, whether it's refused or rewound" with scena
     expect run_command(command) == later_refusal(entry, "2027-02-01")
     expect run_command("{command} --rewind")
       == CommandResult { stdout: without.stdout + rewound_line(entry) }
+  })
+}
+
+// Every date in the files that can't be after today, and what the command should call its entry.
+table Field     | entry: Str {
+  former_before | "plan: former_before"
+  row_date      | "usage: a row"
+  sent          | "events: the entry for mail in notices"
+  released      | "events: the entry for v3 in replacements"
+  withdrawn     | "events: the entry for v4 in replacements"
+  raised        | "events: the entry for ads in objections"
+  resolved      | "events: the entry for payroll in objections"
+  granted       | "events: the entry for billing in extensions"
+  held          | "events: the entry for one-hour outage in outages"
+}
+
+// Writes the example's files with one more entry for each of these dates, and returns its records.
+fn write_example_with(dates: Map<Field, time.Date>) -> Records {
+  var planned = plan.parse(plan_file), logs = events.parse(events_file), rows = ""
+  for field, date in dates {
+    match field {
+      :former_before => planned.former_before = date
+      :row_date => rows = "{date},,0\n"
+      :sent => logs.notices.push(Notice { team: "mail", sent: date })
+      :released => logs.replacements.push(Replacement { name: "v3", released: date, team: "ads" })
+      :withdrawn =>
+        logs.replacements.push(Replacement { name: "v4", released: day(0), withdrawn: date })
+      :raised => logs.objections.push(Objection { team: "ads", raised: date, reason: "" })
+      :resolved => logs.objections.push(Objection {
+        team: "payroll",
+        raised: day(0),
+        reason: "",
+        resolved: date,
+      })
+      :granted =>
+        logs.extensions.push(Extension { team: "billing", granted: date, through: day(99) })
+      :held => logs.outages.push(Outage { stage: hour, held: date })
+    }
+  }
+
+  log = usage_file.utf8_lossy() + rows
+  write_file("plan", json.encode(planned))
+  write_file("events", json.encode(logs))
+  write_file("usage", log)
+  Records { plan: planned, events: logs, usage: usage_csv.parse(log) }
+}
+
+// There are few days, so that entries often tie.
+type NearbyDay = Int where 5 <= it <= 9
+
+test "the latest entry is named exactly when it's after today" (drawn: List<(Field, NearbyDay)>)
+    with scenarios {
+  today = day(6)
+  dates = Map.of(drawn, ((field, on)) => (field, day(on)))
+  latest = dates.values().max() else today
+  with_example(() => {
+    printed = report.text(standing.assess(write_example_with(dates).as_of(today), today))
+    plain = run_command("{files} --today {today}")
+    rewound = run_command("{files} --today {today} --rewind")
+    if latest <= today {
+      expect plain == CommandResult { stdout: printed } and rewound == plain
+    } else {
+      entries = dates.keys()
+        .filter(field => dates.get(field) == latest)
+        .map(field => "{field.entry} is dated {latest}")
+      expect entries.map(entry => later_refusal(entry, "{today}")).has(plain)
+      expect entries
+        .map(entry => CommandResult { stdout: printed + rewound_line(entry) })
+        .has(rewound)
+    }
   })
 }
