@@ -52,3 +52,4 @@ None.
 - A plan is refused, with the name, if a required stage shares its name with another trial outage stage. Any other stages may share a name.
 - A misspelled field in the plan or the events is refused. Extra columns in the usage log are ignored.
 - A line of the usage log ends with LF or CR LF. A lone CR is refused outside quotes, and is part of the cell inside them.
+- In a refusal or a `Rewound:` line, a withdrawn replacement is dated by its withdrawal, and a resolved objection by its resolution.

@@ -36,6 +36,12 @@ Returned after going quiet:
 
 It lists the blockers of the next stage and of removal. Without `--today` it uses today's date in UTC. An entry that's dated later than that is refused, unless `--rewind` asks for the standing as it was on that day. It exits with 0 after a report, 2 for bad input, and 3 if the output couldn't be written.
 
+That refusal names the entry with the latest date, and its file. Whenever `--rewind` leaves out or undoes anything, the output ends with a line that names the same one. Other entries may have been left out too.
+
+```text
+Rewound: events.json: the entry for ads in objections is dated 2027-12-20, the latest date that was left out
+```
+
 ## The three files
 
 **The plan** ([example](example/plan.json)) lists the stages in order, from one `announcement` to one `removal`. Each has `notice_days`, and may have `quiet_days`, which removal must. No stage may ask less than an earlier one.
@@ -187,7 +193,7 @@ fn main() {
 }
 ```
 
-The `Standing` also has `earliest_removal`, `holdouts`, each stage's blockers, each team's clock, quiet run and returns, `former_users`, each with its `team` and `last_call`, and `outages`, each with its `callers` and any `flaw` that stops it counting. `assess` fails with `FutureEntry` or `UnknownStage`. `Records.as_of` rewinds to an earlier day. To refuse an unknown stage even in an outage that rewinding drops, as the command does, call `Records.check_outages` first. To build the records from values, write a `Plan` and an `Events` with the files' fields, such as `former_before`, and fill a `UsageLog.new()` by `add_day` and `add_call`. A value that a file would be refused for then panics, so check outside data first, as with `retirement.Team.of(name)`. `stet doc acme/retirement` lists all of it.
+The `Standing` also has `earliest_removal`, `holdouts`, each stage's blockers, each team's clock, quiet run and returns, `former_users`, each with its `team` and `last_call`, and `outages`, each with its `callers` and any `flaw` that stops it counting. `assess` fails with `UnknownStage`, or with `FutureEntry`, whose `date` and `source` say which entry is the latest. `Records.as_of` rewinds to an earlier day, and leaves something out if `Records.latest_entry` is after that day. To refuse an unknown stage even in an outage that rewinding drops, as the command does, call `Records.check_outages` first. To build the records from values, write a `Plan` and an `Events` with the files' fields, such as `former_before`, and fill a `UsageLog.new()` by `add_day` and `add_call`. A value that a file would be refused for then panics, so check outside data first, as with `retirement.Team.of(name)`. `stet doc acme/retirement` lists all of it.
 
 ## What's proved, and what's only tested
 
@@ -195,7 +201,7 @@ The proofs take the records as they're given, and a day with any row as fully lo
 
 Below, a "team" is any name in the records. That includes a former user, except that it's owed no notice or replacement.
 
-**The standing.** For any records, `assess` doesn't panic. If any entry, or `former_before`, is dated after today, it refuses the records and gives the last such date. Otherwise, if an outage doesn't name exactly one trial outage stage, it refuses them and gives that name. It refuses nothing else. These are proved of each standing that it returns:
+**The standing.** For any records, `assess` doesn't panic. If any entry, or `former_before`, is dated after today, it refuses the records and gives the last such date, with an entry that has it. Otherwise, if an outage doesn't name exactly one trial outage stage, it refuses them and gives that name. It refuses nothing else. These are proved of each standing that it returns:
 - No stage after the announcement is permitted until every team has had that stage's notice, counted from when it had both been told and had a replacement. Whatever `former_before` is, that covers each team that has been told, is in the plan's `teams`, has called, objected or been granted an extension on or after that date, or has no logged call at all.
 - Removal isn't permitted while any team has an unexpired extension. No trial outage or removal is permitted while any team has an open objection.
 - No trial outage or removal is permitted unless yesterday is in the usage log.
@@ -221,6 +227,7 @@ Below, a "team" is any name in the records. That includes a former user, except 
 - That every line of the usage log is read as the right date, team and calls, and that a good log is accepted. Generated logs vary the column order, quoting, padding and line endings, and a simulation fails the disk during a read.
 - That the refusal of a cell that spans lines gives the right line, and which forms of date are accepted.
 - Reading the plan and the events, the command's options, and that the command passes what it read to `assess`.
+- That the command names the right file and entry when it refuses a later date or rewinds, and prints `Rewound:` exactly when a date is after today.
 - That another project can add the package with no grants, use all of it, and get the command's report from the same three texts. A script runs the commands and the example above as they're shown.
 - The order of a stage's blockers, and that a gap in the log is listed only once.
 - Which reason is given for an outage that doesn't count, and the team, day or stage that it names. Also the order of the outages and of their callers, and that identical outages are listed once.

@@ -48,6 +48,8 @@ pub type Return = usage.Return
 pub type OutageStanding = outages.OutageStanding
 pub type Flaw = outages.Flaw
 pub type FutureEntry = standing.FutureEntry
+pub type Entry = records.Entry
+pub type Source = records.Source
 pub type UnknownStage = records.UnknownStage
 
 // Reads a plan from JSON.

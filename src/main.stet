@@ -3,11 +3,12 @@
 // Reads a feature's records from three files, and prints its standing.
 import cli
 import io
+import printf
 import system
 import time
 import ./events
 import ./plan
-import ./records { Records, UnknownStage }
+import ./records { Records, Source, UnknownStage }
 import ./report
 import ./standing
 import ./usage { UsageLog }
@@ -54,20 +55,40 @@ fn read_usage(file: cli.File) -> UsageLog {
   reader.finish()
 }
 
+fn describe_entry(options: Options, date: time.Date, source: Source) -> Text {
+  entry = match source {
+    :former_before => "{options.plan}: former_before"
+    :usage => "{options.usage}: a row"
+    :notice(team) => "{options.events}: the entry for {team} in notices"
+    :replacement(name) => "{options.events}: the entry for {name} in replacements"
+    :objection(team) => "{options.events}: the entry for {team} in objections"
+    :extension(team) => "{options.events}: the entry for {team} in extensions"
+    :outage(stage) => "{options.events}: the entry for {stage} in outages"
+  }
+
+  "{entry} is dated {date}"
+}
+
 fn run(options: Options) -> Text {
   today = options.today else time.date(Clock.now())
-  var known = read_records(options)
+  var known = read_records(options), footer = ""
   if options.rewind {
     known.check_outages()  // Like any other mistake in a file, this isn't excused by its date.
+    if known.latest_entry() is some(latest) and latest.date > today {
+      left_out = printf.replace_control_chars(describe_entry(options, latest.date, latest.source))
+      footer = "\nRewound: {left_out}, the latest date that was left out\n"
+    }
+
     known = known.as_of(today)
   }
 
-  found = standing.assess(known, today) catch standing.FutureEntry(entry) {
+  found = standing.assess(known, today) catch standing.FutureEntry(latest) {
+    entry = describe_entry(options, latest.date, latest.source)
     advice = "correct it, or pass --rewind to leave out later entries"
-    fail BadInput { message: "an entry is dated {entry.date}, which is after {today}: {advice}" }
+    fail BadInput { message: "{entry}, which is after {today}: {advice}" }
   }
 
-  report.text(found)
+  report.text(found) + footer
 }
 
 fn main() -> u8 {

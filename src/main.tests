@@ -26,6 +26,13 @@ fn refusal(message: Str) -> CommandResult {
   CommandResult { exit_code: 2, stderr: "retirement: {message}\n" }
 }
 
+fn later_refusal(entry: Str, today: Str) -> CommandResult {
+  advice = "correct it, or pass --rewind to leave out later entries"
+  refusal("{entry}, which is after {today}: {advice}")
+}
+
+fn rewound_line(entry: Str) -> Text { "\nRewound: {entry}, the latest date that was left out\n" }
+
 test "the example gives its report" with scenarios {
   with_example(() => {
     expect run_command("{files} --today 2027-01-07")
@@ -35,9 +42,8 @@ test "the example gives its report" with scenarios {
 
 test "a past day needs --rewind" with scenarios {
   with_example(() => {
-    advice = "correct it, or pass --rewind to leave out later entries"
     expect run_command("{files} --today 2026-11-22")
-      == refusal("an entry is dated 2027-01-06, which is after 2026-11-22: {advice}")
+      == later_refusal("usage: a row is dated 2027-01-06", "2026-11-22")
 
     rewound = run_command("{files} --today 2026-11-22 --rewind").stdout
     expect rewound.contains("objected on 2026-11-20: v2 has no paging")
@@ -154,11 +160,10 @@ test "an outage of an unknown stage is refused by name, even when rewinding" wit
 test "an outage after today is refused, or dropped by rewinding" with scenarios {
   with_example(() => {
     write_file("events", events_with([("one-hour outage", "2027-01-08")]))
-    advice = "correct it, or pass --rewind to leave out later entries"
-    expect run_command("{files} --today 2027-01-07")
-      == refusal("an entry is dated 2027-01-08, which is after 2027-01-07: {advice}")
+    entry = "events: the entry for one-hour outage in outages is dated 2027-01-08"
+    expect run_command("{files} --today 2027-01-07") == later_refusal(entry, "2027-01-07")
     expect run_command("{files} --today 2027-01-07 --rewind")
-      == CommandResult { stdout: expected_report.utf8_lossy() }
+      == CommandResult { stdout: expected_report.utf8_lossy() + rewound_line(entry) }
   })
 }
 
@@ -393,7 +398,12 @@ test "rewinding to between two outages keeps the first" with scenarios {
 
       Blocking removal:
       """)
-    expect printed.ends_with("held:\n2027-01-05 one-hour outage counts called that day: ads")
+    expect printed.ends_with("""
+      held:
+      2027-01-05 one-hour outage counts called that day: ads
+
+      Rewound: usage: a row is dated 2027-02-02, the latest date that was left out
+      """)
   })
 }
 
@@ -499,7 +509,12 @@ test "a former user that calls again is a team with all its history" with scenar
 
     rewound = report_with(log, "--today 2027-01-03 --rewind")
     expect rewound.contains("Permitted stage: warnings (2 of 5)\n")
-    expect rewound.ends_with("Former users:\nlegacy last called on 2023-05-02")
+    expect rewound.ends_with("""
+      Former users:
+      legacy last called on 2023-05-02
+
+      Rewound: usage: a row is dated 2027-01-06, the latest date that was left out
+      """)
   })
 }
 
@@ -590,9 +605,9 @@ test "a former_before after today is refused, or left out by rewinding" with sce
   with_example(() => {
     write_file("plan", plan_from(date))
     write_file("usage", billing_log())
-    advice = "correct it, or pass --rewind to leave out later entries"
-    expect run_command("{files} --today 2027-01-07")
-      == refusal("an entry is dated {date}, which is after 2027-01-07: {advice}")
+    entry = "plan: former_before is dated {date}"
+    expect run_command("{files} --today 2027-01-07") == later_refusal(entry, "2027-01-07")
+    expect run_command("{files} --today 2027-01-07 --rewind").stdout.ends_with(rewound_line(entry))
 
     rewound = report_with(billing_log(), "--today 2027-01-07 --rewind")
     expect not rewound.contains("Former users:")
@@ -652,13 +667,6 @@ test "a name that objected on or after former_before isn't former" with scenario
     expect printed.contains(legacy_row) != is_former
   })
 }
-
-fn later_refusal(entry: Str, today: Str) -> CommandResult {
-  advice = "correct it, or pass --rewind to leave out later entries"
-  refusal("{entry}, which is after {today}: {advice}")
-}
-
-fn rewound_line(entry: Str) -> Text { "\nRewound: {entry}, the latest date that was left out\n" }
 
 // The example's log, with no calls from 2027-01-07 to 2027-01-31.
 fn january_log() -> List<u8> {
@@ -749,5 +757,13 @@ test "the latest entry is named exactly when it's after today" (drawn: List<(Fie
         .map(entry => CommandResult { stdout: printed + rewound_line(entry) })
         .has(rewound)
     }
+  })
+}
+
+test "a name that was left out can't forge a line" with scenarios {
+  with_example(() => {
+    write_file("events", `{"notices": [{"team": "a\nb", "sent": "2027-12-20"}]}`)
+    expect run_command("{files} --today 2027-01-07 --rewind").stdout
+      .ends_with(rewound_line("events: the entry for a\u{fffd}b in notices is dated 2027-12-20"))
   })
 }

@@ -465,7 +465,7 @@ fn checked_standing(world: World) -> Standing {
   found = assess(whole.as_of(today), today)
   if days_where(last_cutoff, on => world.has_entry(on)).last() is some(latest)
       and latest > world.today {
-    expect assess(whole, today) fails standing.FutureEntry { date: day(latest) }
+    expect assess(whole, today) fails standing.FutureEntry { date: day(latest), .. }
   } else {
     expect assess(whole, today) == found
   }

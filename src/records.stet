@@ -1,7 +1,7 @@
 // All that's on record about one feature.
 import time { Date, DayNumber }
 import ./events { Events, is_by, unless_after }
-import ./plan { Plan, Team }
+import ./plan { Name, Plan, Team }
 import ./usage { UsageLog }
 
 pub data Records { plan: Plan, events: Events, usage: UsageLog }
@@ -105,27 +105,60 @@ pub fn Records.check_outages(self) fails UnknownStage {
   }
 }
 
-// The date of the last thing that's logged as having happened, or `former_before` if that's later.
-// An extension's end doesn't count.
-pub fn Records.latest_entry(self) -> Date? {
-  claim every day: Int { @ends_by(day) == (result is none or is_by(result, day)) }
+// Where a date is in the records, so that a mistyped one can be found.
+pub type Source =
+  | former_before
+  | usage
+  | notice(Team)
+  | replacement(Name)
+  | objection(Team)
+  | extension(Team)
+  | outage(stage: Text)
 
-  dates = @events.notices.map(notice => notice.sent)
-    + @events.replacements.map(replacement => replacement.withdrawn else replacement.released)
-    + @events.objections.map(objection => objection.resolved else objection.raised)
-    + @events.extensions.map(extension => extension.granted)
-    + @events.outages.map(outage => outage.held)
-    + @usage.logged.map(day => Date.from_day_number(day))
-    + [@plan.former_before].filter_map(date => date)
+pub data Entry { date: Date, source: Source }
 
-  // Each kind of entry is among them. Without these steps, the proof is slow.
-  prove every notice in @events.notices { dates.has(notice.sent) }
-  prove every one in @events.replacements { dates.has(one.withdrawn else one.released) }
-  prove every one in @events.objections { dates.has(one.resolved else one.raised) }
-  prove every extension in @events.extensions { dates.has(extension.granted) }
-  prove every outage in @events.outages { dates.has(outage.held) }
-  prove every day in @usage.logged { dates.has(Date.from_day_number(day)) }
-  dates.max()
+pub spec fn Records.has_entry(self, date: Date, source: Source) -> Bool {
+  match source {
+    :former_before => @plan.former_before == date
+    :usage => @usage.is_logged(date.day_number())
+    :notice(team) => any one in @events.notices { one.team == team and one.sent == date }
+    :replacement(name) => any one in @events.replacements {
+      one.name == name and (one.released == date or one.withdrawn == date)
+    }
+    :objection(team) => any one in @events.objections {
+      one.team == team and (one.raised == date or one.resolved == date)
+    }
+    :extension(team) => any one in @events.extensions { one.team == team and one.granted == date }
+    :outage(stage) => any one in @events.outages { one.stage == stage and one.held == date }
+  }
+}
+
+// The last thing that's logged as having happened, or `former_before` if that's later. An
+// extension's end doesn't count.
+pub fn Records.latest_entry(self) -> Entry? {
+  claim every day: Int {
+    @ends_by(day) == (result is none or is_by(result?.date, day))
+  }
+
+  claim if result is some(entry) { @has_entry(entry.date, entry.source) }
+
+  notices = @events.notices.map(one => Entry { date: one.sent, source: :notice(one.team) })
+  replacements = @events.replacements.map(one => {
+    Entry { date: one.withdrawn else one.released, source: :replacement(one.name) }
+  })
+
+  objections = @events.objections.map(one => {
+    Entry { date: one.resolved else one.raised, source: :objection(one.team) }
+  })
+
+  extensions =
+    @events.extensions.map(one => Entry { date: one.granted, source: :extension(one.team) })
+  outages = @events.outages.map(one => Entry { date: one.held, source: :outage(one.stage) })
+  days = @usage.logged.map(day => Entry { date: Date.from_day_number(day), source: :usage })
+  var entries = notices + replacements + objections + extensions + outages + days
+  if @plan.former_before is some(date) { entries.push(Entry { date, source: :former_before }) }
+
+  entries.max_by(entry => entry.date)
 }
 
 // Whether all that's on record had happened, and any `former_before` had come, by the day with this

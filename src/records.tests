@@ -28,22 +28,23 @@ test "a name that was told, is in the plan or has never called isn't a former us
   expect records.former_user(each("ads", "legacy", "objector", "unknown")) is none
 }
 
-type Entry =
-  | call
-  | quiet_day
-  | notice
-  | release
-  | withdrawal
-  | objection
-  | resolution
-  | extension
-  | outage
-  | former_before
+table Addition  | source: Source {
+  call          | :usage
+  quiet_day     | :usage
+  notice        | :notice("maps")
+  release       | :replacement("v3")
+  withdrawal    | :replacement("v2")
+  objection     | :objection("maps")
+  resolution    | :objection("ads")
+  extension     | :extension("ads")
+  outage        | :outage("brownout")
+  former_before | :former_before
+}
 
 // The same records, with one more thing that happened on day 5.
-fn with_entry(take records: Records, entry: Entry) -> Records {
+fn with_entry(take records: Records, addition: Addition) -> Records {
   edit logs = records.events
-  match entry {
+  match addition {
     :call => records.usage.add_call(day(5), "maps")
     :quiet_day => records.usage.add_day(day(5))
     :notice => logs.notices.push(Notice { team: "maps", sent: day(5) })
@@ -62,9 +63,10 @@ fn with_entry(take records: Records, entry: Entry) -> Records {
 test "each kind of entry has a date, and isn't there on the day before" {
   var before = ads_records("x.")
   before.events.objections.push(Objection { team: "ads", raised: day(0), reason: "" })
-  after = with_entry(before, each(Entry.all))
-  expect before.latest_entry() == day(1)
-  expect after.latest_entry() == day(5)
+  addition = each(Addition.all)
+  after = with_entry(before, addition)
+  expect before.latest_entry() == Entry { date: day(1), source: :usage }
+  expect after.latest_entry() == Entry { date: day(5), source: addition.source }
   expect after.as_of(day(4)) == before
   expect after.as_of(day(5)) == after
 }

@@ -6,7 +6,7 @@ import ./blockers { Blocker, clear_within, is_owed, lapse_within, permits, would
 import ./events { is_by }
 import ./outages { History, OutageStanding }
 import ./plan { Name, Stage, Team }
-import ./records { FormerUser, Records, UnknownStage, is_in_name_order }
+import ./records { FormerUser, Records, Source, UnknownStage, is_in_name_order }
 import ./usage { Return }
 
 pub data Standing {
@@ -51,7 +51,7 @@ pub data TeamStanding {
 // An entry, or the plan's `former_before`, is after today. That's refused, since a mistyped date
 // could hide a call or an extension, or cost a team its notice. To look at a past day, use
 // `Records.as_of`.
-pub data FutureEntry { date: Date }
+pub data FutureEntry { date: Date, source: Source }
 
 pub fn assess(records: Records, today: Date) -> Standing {
   spec now = today.day_number()
@@ -59,12 +59,14 @@ pub fn assess(records: Records, today: Date) -> Standing {
 
   claim never panics
 
-  // **Refusals.** An entry after today is refused, with the date of the last one. So is an outage
-  // of an unknown stage, with that name. Nothing else is.
+  // **Refusals.** An entry after today is refused, and the last one is named. So is an outage of an
+  // unknown stage, with that name. Nothing else is.
   claim succeeds == (records.ends_by(now) and records.knows_every_stage())
   claim if not records.ends_by(now) { fails FutureEntry(_) }
-  claim if fails FutureEntry { date } {
-    records.ends_by(date.day_number()) and not records.ends_by(date.day_number() - 1)
+  claim if fails FutureEntry { date, source } {
+    records.has_entry(date, source)
+      and records.ends_by(date.day_number())
+      and not records.ends_by(date.day_number() - 1)
   }
 
   claim if fails UnknownStage { name } {
@@ -250,7 +252,10 @@ pub fn assess(records: Records, today: Date) -> Standing {
     }
   }
 
-  if records.latest_entry() is some(date) and date > today { fail FutureEntry { date } }
+  if records.latest_entry() is some(latest) and latest.date > today {
+    fail FutureEntry { date: latest.date, source: latest.source }
+  }
+
   records.check_outages()
 
   histories = outages.judge(records, today)

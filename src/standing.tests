@@ -52,7 +52,10 @@ test "a team that returns takes removal away again, and keeps its clock" {
 }
 
 test "an entry that's dated after today is refused" {
-  expect assess(ads_records("x........x"), day(8)) fails FutureEntry { date: day(9) }
+  expect assess(ads_records("x........x"), day(8)) fails FutureEntry {
+    date: day(9),
+    source: :usage,
+  }
 }
 
 fn removal_seen_from(records: Records, today: Int) -> Forecast {
@@ -174,7 +177,7 @@ test "a future former_before is refused, and rewinding gives every name its noti
   var records = legacy_records("x.........", 9)
   date = day(each(11, 100_000))
   records.plan.former_before = date
-  expect assess(records, day(10)) fails FutureEntry { date }
+  expect assess(records, day(10)) fails FutureEntry { date, source: :former_before }
   expect assess(records.as_of(day(10)), day(10)).stages[3].blockers == [
     Blocker { team: "legacy", reason: :not_told, days_left: 8 },
     Blocker { team: "legacy", reason: :recent_call(day(9)), days_left: 3 },

@@ -3,9 +3,9 @@ import csv
 import json
 import time { Date }
 import retirement {
-  Blocker, Events, Extension, Flaw, Forecast, FormerUser, FutureEntry, Kind, Notice, Objection,
-  Outage, OutageStanding, Plan, Reason, Records, Replacement, Return, Stage, StageStanding,
-  Standing, Team, TeamStanding, UnknownStage, UsageLog, assess,
+  Blocker, Entry, Events, Extension, Flaw, Forecast, FormerUser, FutureEntry, Kind, Notice,
+  Objection, Outage, OutageStanding, Plan, Reason, Records, Replacement, Return, Source, Stage,
+  StageStanding, Standing, Team, TeamStanding, UnknownStage, UsageLog, assess,
 }
 
 const plan_json: Str = embed "../example/plan.json"
@@ -116,6 +116,14 @@ test "a caller sets former_before, and reads the former users" {
   expect found.teams.map(row => row.team) == [ads]
 }
 
+test "a caller is refused a later former_before, and can see what rewinding leaves out" {
+  var records = from_values()
+  records.plan.former_before = january(9)
+  expect assess(records, january(8)) fails FutureEntry { date: january(9), source: :former_before }
+  expect records.latest_entry() == Entry { date: january(9), source: Source.former_before }
+  expect records.as_of(january(8)).plan == from_values().plan
+}
+
 test "a caller can tell that an outage's stage is unknown, even before it rewinds" {
   var records = from_values()
   records.events.outages = [Outage { stage: "removed", held: january(6) }]
@@ -134,7 +142,11 @@ test "a caller gets the command's report from the three texts" {
 }
 
 test "a caller can tell why its input was refused" {
-  expect assess(from_values(), january(5)) fails FutureEntry { date: january(8) }
+  expect assess(from_values(), january(5)) fails FutureEntry {
+    date: january(8),
+    source: :replacement("v2"),
+  }
+
   expect retirement.parse_plan(events_json) fails json.Error(_)
   expect retirement.parse_events(plan_json) fails json.Error(_)
   expect retirement.parse_usage("date,team,calls\n2027-01-01,,5") fails csv.RecordError {
