@@ -16,6 +16,7 @@ None.
 10. An outage never counts unless every team but the former users had had its notice first, and every day that it needs is in the log.
 11. Nobody drops out of the report unseen: every name with a logged call is in the table or among the former users, and never in both.
 12. Every line of an accepted usage log is read by itself, so no row can hide inside another.
+13. The report lists every day that's missing from the log's first day through yesterday, and no other.
 
 ## Other rules
 - A team is any name in the plan's `teams`, in an event, or on a usage row with calls. Each one has to be told, even if it has only objected, unless it's a former user.
