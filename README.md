@@ -193,7 +193,7 @@ fn main() {
 }
 ```
 
-The `Standing` also has `earliest_removal`, `holdouts`, each stage's blockers, each team's clock, quiet run and returns, `former_users`, each with its `team` and `last_call`, and `outages`, each with its `callers` and any `flaw` that stops it counting. `assess` fails with `UnknownStage`, or with `FutureEntry`, whose `date` and `source` say which entry is the latest. `Records.as_of` rewinds to an earlier day, and leaves something out if `Records.latest_entry` is after that day. To refuse an unknown stage even in an outage that rewinding drops, as the command does, call `Records.check_outages` first. To build the records from values, write a `Plan` and an `Events` with the files' fields, such as `former_before`, and fill a `UsageLog.new()` by `add_day` and `add_call`. A value that a file would be refused for then panics, so check outside data first, as with `retirement.Team.of(name)`. `stet doc acme/retirement` lists all of it.
+The `Standing` also has `earliest_removal`, `holdouts`, each stage's blockers, each team's clock, quiet run and returns, `former_users`, each with its `team` and `last_call`, and `outages`, each with its `callers` and any `flaw` that stops it counting. `log_start` is the usage log's first day, unless it's empty, and `log_gaps` has the `first` and `last` day of each run that's missing. `assess` fails with `UnknownStage`, or with `FutureEntry`, whose `date` and `source` say which entry is the latest. `Records.as_of` rewinds to an earlier day, and leaves something out if `Records.latest_entry` is after that day. To refuse an unknown stage even in an outage that rewinding drops, as the command does, call `Records.check_outages` first. To build the records from values, write a `Plan` and an `Events` with the files' fields, such as `former_before`, and fill a `UsageLog.new()` by `add_day` and `add_call`. A value that a file would be refused for then panics, so check outside data first, as with `retirement.Team.of(name)`. `stet doc acme/retirement` lists all of it.
 
 ## What's proved, and what's only tested
 
@@ -216,6 +216,7 @@ Below, a "team" is any name in the records. That includes a former user, except 
 - The former users are exactly the names that meet [the definition](#former-users), in order of name, each with the date of its last call. Every name with a logged call is among them or in the table of teams, and never both.
 - The table has every team but the former users, once each and in order of name, with the right dates for its notice, replacement, clock and last call, and its exact quiet run.
 - The returns of a team in the table are exactly its calls after going quiet, oldest first, each with the longest quiet run since the call before it. Its first call in the log is never one.
+- The usage log's first day is right. Its gaps have every day that's missing from then through yesterday, and no other, as whole runs, oldest first.
 
 **Rewinding** is proved to drop later entries and a later `former_before`, to keep the other entries and the rest of the plan, to undo later withdrawals and resolutions, and to add nothing. `assess` never refuses the result on that day, unless an outage already named an unknown stage.
 

@@ -47,6 +47,7 @@ pub type FormerUser = records.FormerUser
 pub type Return = usage.Return
 pub type OutageStanding = outages.OutageStanding
 pub type Flaw = outages.Flaw
+pub type Gap = usage.Gap
 pub type FutureEntry = standing.FutureEntry
 pub type Entry = records.Entry
 pub type Source = records.Source

@@ -8,7 +8,7 @@ import ./outages { Flaw, OutageStanding }
 import ./plan { Kind, Plan, QuietSpell, Stage, Team }
 import ./records { FormerUser, Records }
 import ./standing { Forecast, Standing, TeamStanding, assess }
-import ./usage { Return, UsageLog }
+import ./usage { Gap, Return, UsageLog }
 
 type Who = ads | mail | maps
 
@@ -301,6 +301,16 @@ fn World.former_row(self, who: Who) -> FormerUser {
   FormerUser { team: who.name, last_call: day(@last_call(who) else panic("it has called")) }
 }
 
+fn World.log_start(self) -> Int? { days_where(@today, on => @logged.has(on)).first() }
+
+fn World.log_gaps(self) -> List<Gap> {
+  start = @log_start() else return []
+  is_missing = List.filled_by(@today + 1, on => on >= start and not @is_logged(on))
+  days_where(@today - 1, on => is_missing[on] and not is_missing[on + 1]).map(last => {
+    Gap { first: day(last - run_before(last, on => is_missing[on])), last: day(last) }
+  })
+}
+
 // The whole of the logs, including what comes after today.
 fn World.records(self) -> Records {
   plan = Plan {
@@ -478,6 +488,8 @@ fn checked_standing(world: World) -> Standing {
   expect found.former_users == former.map(who => world.former_row(who))
   expect found.stages.map(one => one.stage) == world.stages
   expect found.outages == world.outage_rows()
+  expect found.log_start == world.log_start().map(day)
+  expect found.log_gaps == world.log_gaps()
   for at, one in found.stages {
     holdouts: List<Text> = world.holdouts(one.stage, world.today).map(who => who.name)
     expect Set.of(one.blockers.filter_map(blocker => blocker.team)).keys() == holdouts

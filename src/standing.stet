@@ -7,7 +7,7 @@ import ./events { is_by }
 import ./outages { History, OutageStanding }
 import ./plan { Name, Stage, Team }
 import ./records { FormerUser, Records, Source, UnknownStage, is_in_name_order }
-import ./usage { Return }
+import ./usage { Gap, Return }
 
 pub data Standing {
   feature: Name,
@@ -19,6 +19,8 @@ pub data Standing {
   teams: List<TeamStanding>,
   former_users: List<FormerUser> = [],  // In order of name. They aren't in `teams`.
   outages: List<OutageStanding> = [],   // By date, and then in the plan's order.
+  log_start: Date? = none,              // The usage log's first day, unless it's empty.
+  log_gaps: List<Gap> = [],             // From then through yesterday, oldest first.
 }
 
 // When removal could come, if nobody calls again and every day from today on gets logged.
@@ -140,6 +142,11 @@ pub fn assess(records: Records, today: Date) -> Standing {
     every outage in records.events.outages {
       any one in result.outages { one.stage.name == outage.stage and one.held == outage.held }
     }
+  }
+
+  // **The log's gaps** are every day that's missing from its first through yesterday, and no other.
+  claim if succeeds {
+    records.usage.is_first_day(result.log_start) and records.usage.has_gaps(now, result.log_gaps)
   }
 
   // **The earliest removal date** is the first day that the rules allow.
@@ -291,6 +298,8 @@ pub fn assess(records: Records, today: Date) -> Standing {
     teams: records.current_teams().map(team => team_standing(records, team, today)),
     former_users: records.former_users(),
     outages: held,
+    log_start: records.usage.first_day(),
+    log_gaps: records.usage.gaps(today),
   }
 }
 

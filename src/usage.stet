@@ -72,6 +72,62 @@ pub fn UsageLog.logged_run(self, today: Date) -> Size {
   end - start
 }
 
+pub spec fn UsageLog.is_first_day(self, date: Date?) -> Bool {
+  (date is not some(first) or @is_logged(first.day_number()))
+    and every day in @logged { date is some(known) and known.day_number() <= day }
+}
+
+pub fn UsageLog.first_day(self) -> Date? {
+  claim @is_first_day(result)
+
+  Date.from_day_number(try @logged.keys().min())
+}
+
+// A run of missing days, including both of these.
+pub data Gap { first: Date, last: Date }
+
+spec fn Gap.covers(self, day: Int) -> Bool { @first.day_number() <= day <= @last.day_number() }
+
+// Whether the log had begun by the day with this number, but doesn't have it.
+spec fn UsageLog.lacks(self, day: Int) -> Bool {
+  not @is_logged(day) and any earlier in @logged { earlier < day }
+}
+
+// Whether these are exactly the days that it lacks before `end`, as whole runs, oldest first.
+pub spec fn UsageLog.has_gaps(self, end: Int, listed: [Gap]) -> Bool {
+  every day: Int {
+    (day < end and @lacks(day)) == any gap in listed { gap.covers(day) }
+  }
+    and every gap in listed { gap.first <= gap.last }
+    and every at in 1..listed.size {
+      listed[at - 1].last.day_number() + 1 < listed[at].first.day_number()
+    }
+}
+
+// The runs of missing days from the log's first day through yesterday, oldest first.
+pub fn UsageLog.gaps(self, today: Date) -> List<Gap> {
+  claim @has_gaps(today.day_number(), result)
+
+  // Today isn't over, so it ends a gap as a logged day does.
+  end = today.day_number()
+  days = @logged.keys().filter(day => day < end).sorted() + [end]
+  var found = List<Gap>()
+  for at in 1..days.size {
+    invariant @has_gaps(days[at - 1], found)
+    invariant every gap in found { gap.last.day_number() < days[at - 1] }
+
+    first = days[at - 1] + 1
+    last = days[at] - 1
+    prove @is_logged(first - 1)
+    prove every day in first..=last { @lacks(day) }
+    if first <= last {
+      found.push(Gap { first: Date.from_day_number(first), last: Date.from_day_number(last) })
+    }
+  }
+
+  found
+}
+
 pub fn UsageLog.has_call(self, team: Team, date: Date) -> Bool {
   claim result == @called(team, date.day_number())
 

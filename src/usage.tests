@@ -40,6 +40,21 @@ test "a run may reach the calendar's first day" {
   expect log.logged_run(Date.of(0, 1, 2) else panic("that's a date")) == 1
 }
 
+fn gap(first: Int, last: Int) -> Gap { Gap { first: day(first), last: day(last) } }
+
+test "gaps run from the log's first day through yesterday" {
+  log = log_of("ads", "??x?..??.")
+  expect log.first_day() == day(2)
+  expect log.gaps(day(each(0, 2, 3))) == []
+  expect log.gaps(day(7)) == [gap(3, 3), gap(6, 6)]
+  expect log.gaps(day(each(8, 9))) == [gap(3, 3), gap(6, 7)]
+  expect log.gaps(day(12)) == [gap(3, 3), gap(6, 7), gap(9, 11)]
+}
+
+test "an empty log has no first day, and no gaps" {
+  expect UsageLog.new().first_day() is none and UsageLog.new().gaps(day(0)) == []
+}
+
 fn returns_in(days: Str) -> List<Return> { log_of("ads", days).returns("ads", 3) }
 
 test "a call after the whole quiet spell is a return, and a first call isn't" {

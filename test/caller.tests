@@ -3,7 +3,7 @@ import csv
 import json
 import time { Date }
 import retirement {
-  Blocker, Entry, Events, Extension, Flaw, Forecast, FormerUser, FutureEntry, Kind, Notice,
+  Blocker, Entry, Events, Extension, Flaw, Forecast, FormerUser, FutureEntry, Gap, Kind, Notice,
   Objection, Outage, OutageStanding, Plan, Reason, Records, Replacement, Return, Source, Stage,
   StageStanding, Standing, Team, TeamStanding, UnknownStage, UsageLog, assess,
 }
@@ -82,6 +82,8 @@ test "a caller builds records from values, rewinds them, and reads the whole sta
         returns: [Return { date: january(3), quiet_days: 1 }],
       },
     ],
+    log_start: january(1),
+    log_gaps: [Gap { first: january(4), last: january(4) }],
   }
 }
 
