@@ -1,6 +1,6 @@
 # Feature retirement standing
 
-A library that works out how far an internal feature has moved toward removal, and which teams still hold it open. It keeps a clock for each consuming team, and reports the stage permitted today, the blockers, the earliest removal date, the former users, the teams that returned after going quiet and the trial outages that were held. A small command drives it.
+A library that works out how far an internal feature has moved toward removal, and which teams still hold it open. It keeps a clock for each consuming team, and reports the stage permitted today, the blockers, the earliest removal date, the former users, the teams that returned after going quiet, the trial outages that were held and the days that the usage log lacks. A small command drives it.
 
 ## The command
 
@@ -32,9 +32,14 @@ payroll  2026-12-14  2026-11-16   2026-12-14  -           8 days
 
 Returned after going quiet:
   ads  on 2027-01-05, after 6 days
+
+The usage log begins on 2026-12-26, and lacks:
+  2026-12-29
 ```
 
-It lists the blockers of the next stage and of removal. Without `--today` it uses today's date in UTC. An entry that's dated later than that is refused, unless `--rewind` asks for the standing as it was on that day. It exits with 0 after a report, 2 for bad input, and 3 if the output couldn't be written.
+It lists the blockers of the next stage and of removal. It ends with each run of days that the usage log lacks, from its first day through yesterday. An old gap may block nothing, but still hide a team's only call.
+
+Without `--today` it uses today's date in UTC. An entry that's dated later than that is refused, unless `--rewind` asks for the standing as it was on that day. It exits with 0 after a report, 2 for bad input, and 3 if the output couldn't be written.
 
 That refusal names the entry with the latest date, and its file. Whenever `--rewind` leaves out or undoes anything, the output ends with a line that names the same one. Other entries may have been left out too.
 
@@ -233,7 +238,7 @@ Below, a "team" is any name in the records. That includes a former user, except 
 - The order of a stage's blockers, and that a gap in the log is listed only once.
 - Which reason is given for an outage that doesn't count, and the team, day or stage that it names. Also the order of the outages and of their callers, and that identical outages are listed once.
 - That losing a day from the log never makes an outage count, if every team is in the plan's `teams`. Otherwise it can, by hiding a team or making one look former.
-- The report's text, including its "3 of 5" and its lists of the teams, the former users and the teams that returned.
+- The report's text, including its "3 of 5" and its lists of the teams, the former users, the teams that returned and the missing days.
 
 The standing is also compared with a day-by-day model on 16,000 random plans and histories, 10,000 of them drawn with outages and soaks and 4,000 with a `former_before`, with and without rewinding. A script runs the command on 500 teams with three years of usage and of daily outages, and then with 500 former users too.
 

@@ -21,3 +21,6 @@ payroll  2026-12-14  2026-11-16   2026-12-14  -           8 days
 
 Returned after going quiet:
   ads  on 2027-01-05, after 6 days
+
+The usage log begins on 2026-12-26, and lacks:
+  2026-12-29

@@ -65,6 +65,9 @@ fn report_with(log: [u8], options: Str) -> Text {
   ran.stdout.lines().map(line => line.words().list().join(" ")).join("\n")
 }
 
+// A report without its last section, which is on the usage log.
+fn before_gaps(printed: Str) -> Str { printed.cut_text("\n\nThe usage log begins on ").0 }
+
 test "a failed export of the usage log doesn't permit an outage" with scenarios {
   log = each("", header, "{header}2026-10-01,ads,3\n", "{header}2027-01-07,,0\n")
   with_example(() => {
@@ -172,9 +175,13 @@ test "an outage of a stage that isn't required is listed, and changes nothing el
     write_file("events", events_with([("one-hour outage", "2027-01-03")]))
     expect run_command("{files} --today 2027-01-07") == CommandResult {
       stdout: """
-        {expected_report.utf8_lossy()}
+        {before_gaps(expected_report.utf8_lossy())}
+
         Trial outages held:
           2027-01-03  one-hour outage  doesn't count: payroll hadn't had its notice  no calls logged
+
+        The usage log begins on 2026-12-26, and lacks:
+          2026-12-29
 
         """,
     }
@@ -299,7 +306,8 @@ test "an outage that's held today counts, and starts its soak" with scenarios {
     printed = required_report(events_with([(hour, "2027-01-07")]), usage_file)
     expect printed.contains(owed("2027-02-04"))
     expect printed.contains("(trial outage) 7 days left one-hour outage was held on 2027-01-07\n")
-    expect printed.ends_with("held:\n2027-01-07 one-hour outage counts no calls logged")
+    expect before_gaps(printed)
+      .ends_with("held:\n2027-01-07 one-hour outage counts no calls logged")
   })
 }
 
@@ -315,7 +323,7 @@ test "a soak runs from the first outage that counts" with scenarios {
       (trial outage) needs action one-day outage can be held from 2027-01-13
       ads 9 days left
       """)
-    expect printed.ends_with("""
+    expect before_gaps(printed).ends_with("""
       Trial outages held:
       2027-01-03 one-hour outage doesn't count: payroll hadn't had its notice no calls logged
       2027-01-05 one-hour outage counts called that day: ads
@@ -352,7 +360,8 @@ test "an objection undoes an outage only if it was open all that day" with scena
   with_example(() => {
     printed = required_report(logs, usage_file)
     expect printed.contains(owed(removal))
-    expect printed.ends_with("2027-01-05 one-hour outage {verdict} called that day: ads")
+    expect before_gaps(printed)
+      .ends_with("2027-01-05 one-hour outage {verdict} called that day: ads")
   })
 }
 
@@ -370,7 +379,7 @@ test "removal is permitted once both outages have soaked, whomever they hit" wit
   with_example(() => {
     printed = required_report(both_outages(), longer_log(rows), "--today 2027-02-03")
     expect printed.contains("Permitted stage: removal (5 of 5)\n")
-    expect printed.ends_with("2027-01-13 one-day outage counts {calls}")
+    expect before_gaps(printed).ends_with("2027-01-13 one-day outage counts {calls}")
   })
 }
 
@@ -402,6 +411,9 @@ test "rewinding to between two outages keeps the first" with scenarios {
       held:
       2027-01-05 one-hour outage counts called that day: ads
 
+      The usage log begins on 2026-12-26, and lacks:
+      2026-12-29
+
       Rewound: usage: a row is dated 2027-02-02, the latest date that was left out
       """)
   })
@@ -417,7 +429,8 @@ test "a last outage that doesn't count has to be held again" with scenarios {
   with_example(() => {
     printed = required_report(logs, log, "--today 2027-02-03")
     expect printed.contains("one-day outage (4 of 5)\n{owed("2027-02-24")}")
-    expect printed.ends_with("2027-01-13 one-day outage doesn't count: {reason} no calls logged")
+    expect before_gaps(printed)
+      .ends_with("2027-01-13 one-day outage doesn't count: {reason} no calls logged")
   })
 }
 
@@ -459,7 +472,9 @@ test "a former user is listed between the table and the returns" with scenarios 
     write_file("plan", plan_from(date))
     write_file("usage", legacy_log())
     expect run_command("{files} --today 2027-01-07") == CommandResult {
-      stdout: expected_report.utf8_lossy().replace("\nReturned", "\n{section}\nReturned"),
+      stdout: expected_report.utf8_lossy()
+        .replace("\nReturned", "\n{section}\nReturned")
+        .replace("2026-12-26, and lacks:", "2023-05-02, and lacks:\n  2023-05-03 to 2026-12-25"),
     }
   })
 }
@@ -505,13 +520,17 @@ test "a former user that calls again is a team with all its history" with scenar
     expect not printed.contains("Former users:")
     expect printed.contains("Permitted stage: announced (1 of 5)\n")
     expect printed.contains("Blocking warnings:\nlegacy needs action hasn't been told\n")
-    expect printed.ends_with("\nlegacy on 2027-01-04, after 5 days")
+    expect before_gaps(printed).ends_with("\nlegacy on 2027-01-04, after 5 days")
 
     rewound = report_with(log, "--today 2027-01-03 --rewind")
     expect rewound.contains("Permitted stage: warnings (2 of 5)\n")
     expect rewound.ends_with("""
       Former users:
       legacy last called on 2023-05-02
+
+      The usage log begins on 2023-05-02, and lacks:
+      2023-05-03 to 2026-12-25
+      2026-12-29
 
       Rewound: usage: a row is dated 2027-01-06, the latest date that was left out
       """)
@@ -528,7 +547,8 @@ test "a required outage counts without a former user's notice" with scenarios {
     write_file("events", events_with([(hour, "2027-01-05")]))
     printed = report_with(legacy_log(), "--today 2027-01-07")
     expect printed.contains(owed(removal))
-    expect printed.ends_with("2027-01-05 one-hour outage {verdict} called that day: ads")
+    expect before_gaps(printed)
+      .ends_with("2027-01-05 one-hour outage {verdict} called that day: ads")
   })
 }
 
@@ -550,6 +570,10 @@ test "a feature with only former users has no table, and may be removed" with sc
         Former users:
           atlas   last called on 2024-11-30
           legacy  last called on 2023-05-02
+
+        The usage log begins on 2023-05-02, and lacks:
+          2023-05-03 to 2024-11-29
+          2024-12-01 to 2026-12-27
 
         """,
     }
@@ -652,6 +676,7 @@ test "a name that was granted an extension on or after former_before isn't forme
     expect printed.contains("Permitted stage: {stage}\nEarliest removal: {removal}\n")
     expect printed.contains(legacy_as_former) == is_former
     expect printed.contains(legacy_row) != is_former
+    expect printed.ends_with("on 2023-05-02, and lacks:\n2023-05-03 to 2026-12-25\n2026-12-29")
   })
 }
 
@@ -765,5 +790,41 @@ test "a name that was left out can't forge a line" with scenarios {
     write_file("events", `{"notices": [{"team": "a\nb", "sent": "2027-12-20"}]}`)
     expect run_command("{files} --today 2027-01-07 --rewind").stdout
       .ends_with(rewound_line("events: the entry for a\u{fffd}b in notices is dated 2027-12-20"))
+  })
+}
+
+test "an old gap blocks nothing, but is listed" with scenarios {
+  with_example(() => {
+    printed = report_with(january_log(), "--today 2027-02-01")
+    expect printed.contains("Permitted stage: removal (5 of 5)\n")
+    expect printed.ends_with("\n\nThe usage log begins on 2026-12-26, and lacks:\n2026-12-29")
+  })
+}
+
+test "every report ends with what the log lacks" with scenarios {
+  (log, today, ending) = each(
+    (
+      copy usage_file,
+      "2027-01-10",
+      "begins on 2026-12-26, and lacks:\n  2026-12-29\n  2027-01-07 to 2027-01-09",
+    ),
+    (
+      concat([usage_file, "2026-12-29,,0\n"]),
+      "2027-01-07",
+      "begins on 2026-12-26, and lacks no day.",
+    ),
+    (copy header.bytes, "2027-01-07", "is empty."),
+  )
+  with_example(() => {
+    write_file("usage", log)
+    expect run_command("{files} --today {today}").stdout.ends_with("\n\nThe usage log {ending}\n")
+  })
+}
+
+test "the day that's rewound to isn't missing" with scenarios {
+  section = "\n\nThe usage log begins on 2026-12-26, and lacks no day.\n"
+  with_example(() => {
+    expect run_command("{files} --today 2026-12-29 --rewind").stdout
+      .ends_with(section + rewound_line("usage: a row is dated 2027-01-06"))
   })
 }

@@ -6,6 +6,7 @@ import ./blockers { Blocker }
 import ./outages { Flaw, OutageStanding }
 import ./records { FormerUser }
 import ./standing { Forecast, StageStanding, Standing, TeamStanding }
+import ./usage { Gap }
 
 pub fn text(standing: Standing) -> Text {
   var sections: List<Text> = [summary(standing)]
@@ -24,6 +25,7 @@ pub fn text(standing: Standing) -> Text {
 
   if not standing.outages.is_empty() { sections.push(outage_list(standing.outages)) }
 
+  sections.push(gap_list(standing.log_start, standing.log_gaps))
   sections.join("\n")
 }
 
@@ -140,6 +142,19 @@ fn describe_flaw(flaw: Flaw) -> Text {
     :not_quiet(team) => "{team} wasn't quiet"
     :not_soaked(stage) => "{stage} hadn't soaked"
   }
+}
+
+fn gap_list(log_start: Date?, gaps: [Gap]) -> Text {
+  start = log_start else return "The usage log is empty.\n"
+  if gaps.is_empty() {
+    return "The usage log begins on {start}, and lacks no day.\n"
+  }
+
+  "The usage log begins on {start}, and lacks:\n{gaps.map(gap_line).join("")}"
+}
+
+fn gap_line(gap: Gap) -> Text {
+  if gap.first == gap.last { "  {gap.first}\n" } else { "  {gap.first} to {gap.last}\n" }
 }
 
 fn date_or_dash(date: Date?) -> Text {

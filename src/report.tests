@@ -18,6 +18,8 @@ test "a feature that may be removed has no blockers to list" {
     Team  Told        Replacement  Clock from  Last call   Quiet
     ads   2027-01-01  2027-01-01   2027-01-01  2027-01-01  7 days
 
+    The usage log begins on 2027-01-01, and lacks no day.
+
     """
 }
 
@@ -53,6 +55,9 @@ test "every kind of blocker is explained, for the next stage and for removal" {
 
     Returned after going quiet:
       ads  on 2027-01-05, after 3 days
+
+    The usage log begins on 2027-01-01, and lacks:
+      2027-01-06
 
     """
 }
@@ -110,16 +115,21 @@ test "outages are listed once each, by date and then in the plan's order" {
       2027-01-08  blackout  doesn't count: 2027-01-07 is missing  no calls logged
       2027-01-10  blackout  doesn't count: ads wasn't quiet       no calls logged
 
+    The usage log begins on 2027-01-01, and lacks:
+      2027-01-07
+
     """)
 }
 
 test "a former user's returns are left out, until it calls again" {
   var records = legacy_records("x.........", 5)
   records.usage.add_call(day(0), "legacy")
+  no_gaps = "The usage log begins on 2027-01-01, and lacks no day.\n"
   expect report_on(records, 10)
-    .ends_with("\n\nFormer users:\n  legacy  last called on 2027-01-06\n")
+    .ends_with("\n\nFormer users:\n  legacy  last called on 2027-01-06\n\n{no_gaps}")
   records.usage.add_call(day(6), "legacy")
-  expect report_on(records, 10).ends_with("quiet:\n  legacy  on 2027-01-06, after 4 days\n")
+  expect report_on(records, 10)
+    .ends_with("quiet:\n  legacy  on 2027-01-06, after 4 days\n\n{no_gaps}")
 }
 
 // The lines under a heading, with one space between words.
@@ -172,4 +182,15 @@ test "the report has a row for every former user" (seed: u64) {
   found = random_standing(seed)
   expect section(text(found), "Former users:")
     == found.former_users.map(user => "{user.team} last called on {user.last_call}")
+}
+
+test "the days that the report lists are just those that the log lacks" (has_row: List<Bool>) {
+  marks = "x" + has_row.map(is_logged => if is_logged { "." } else { "?" }).join("")
+  var listed = List<Date>()
+  for line in section(report_on(ads_records(marks), marks.size), "The usage log") {
+    ends = line.split_text(" to ").map(end => Date.parse(end) else panic("only dates are listed"))
+    listed += ends[0].through(ends[ends.size - 1])
+  }
+
+  expect listed == List.filled_by(marks.size, on => on).filter(on => marks[on] == '?').map(day)
 }

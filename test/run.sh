@@ -66,3 +66,11 @@ expect_line 'Held open by:      team7'
 [ "$(grep -c '^  left.*  last called on 2024-03-01$' out)" = 500 ]
 [ "$(grep -c '^left' out)" = 0 ]
 [ "$(grep -c '  outage  counts ' out)" = 25 ]
+
+# The log loses the 10th to the 19th of every month, and is rewound into the last of those gaps.
+grep -v '^....-..-1' usage.csv > gaps.csv
+"$PROGRAM" former.json events.json gaps.csv --today 2026-12-15 --rewind > out
+expect_line 'The usage log begins on 2024-01-01, and lacks:'
+[ "$(grep -c '^  ....-..-10 to ....-..-19$' out)" = 35 ]
+expect_line '  2026-12-10 to 2026-12-14'
+expect_line 'Rewound: gaps.csv: a row is dated 2026-12-31, the latest date that was left out'
