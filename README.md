@@ -153,6 +153,14 @@ An earlier objection or extension leaves it former, but still holds a stage back
 
 **A call on a missing day can't be seen,** so it may hide a team, or make one look former.
 
+## Limits
+
+- **A log that's cut short between rows looks complete.** Any row logs its day for every team, so check that an export has finished.
+- **Removal's `quiet_days` must be longer than the pause of the rarest job,** such as a monthly one. Otherwise removal can be permitted between two of its runs.
+- **A withdrawal with another release date withdraws nothing else.** It's a separate replacement, even with the same name.
+- **After a withdrawal, clocks run from the earliest remaining replacement,** which may give no new time.
+- **Outside UTC, pass `--today`.** Otherwise the report may be for another day than yours, and an extension can end early on its last evening.
+
 ## The library
 
 This folder is a package. It does no input or output, so it needs no grants. With a checkout of it in `retirement`, these commands start a project beside it, add the package and copy the example's files:
