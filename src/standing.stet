@@ -331,6 +331,7 @@ fn stage_standings(records: Records, histories: [History], today: Date) -> List<
 
   var stages = List<StageStanding>(), unsoaked = List<Blocker>()
   for at, history in histories {
+    // `unsoaked` has the blockers of just the required stages before this one.
     invariant stages.size == at and are_unsoaked_before(unsoaked, records, at, today)
 
     held_by = blockers.of_stage(records, history.stage, unsoaked, today)
