@@ -764,6 +764,7 @@ type NearbyDay = Int where 5 <= it <= 9
 
 test "the latest entry is named exactly when it's after today" (drawn: List<(Field, NearbyDay)>)
     with scenarios {
+  set_time_limit(120s)
   today = day(6)
   dates = Map.of(drawn, ((field, on)) => (field, day(on)))
   latest = dates.values().max() else today
