@@ -53,3 +53,9 @@ pub fn legacy_records(days: Str, last_call: Int) -> Records {
   records.plan.former_before = day(last_call + 1)
   records
 }
+
+// The lines under one of a report's headings, with one space between words.
+pub fn section(printed: Str, heading: Str) -> List<Text> {
+  found = printed.split_text("\n\n").first_where(one => one.starts_with(heading)) else return []
+  found.lines()[1..].map(line => line.words().list().join(" "))
+}

@@ -2,7 +2,7 @@
 import json
 import server/scenarios { CommandResult, run_command, write_file }
 import ./events { Extension, Notice, Objection, Outage, Replacement }
-import ./helpers { day }
+import ./helpers { day, section }
 import ./usage_samples { Sample }
 
 const plan_file: [u8] = embed "../example/plan.json"
@@ -64,9 +64,6 @@ fn report_with(log: [u8], options: Str) -> Text {
   expect ran.exit_code == 0
   ran.stdout.lines().map(line => line.words().list().join(" ")).join("\n")
 }
-
-// A report without its last section, which is on the usage log.
-fn before_gaps(printed: Str) -> Str { printed.cut_text("\n\nThe usage log begins on ").0 }
 
 test "a failed export of the usage log doesn't permit an outage" with scenarios {
   log = each("", header, "{header}2026-10-01,ads,3\n", "{header}2027-01-07,,0\n")
@@ -171,19 +168,14 @@ test "an outage after today is refused, or dropped by rewinding" with scenarios 
 }
 
 test "an outage of a stage that isn't required is listed, and changes nothing else" with scenarios {
+  held = """
+    Trial outages held:
+      2027-01-03  one-hour outage  doesn't count: payroll hadn't had its notice  no calls logged
+    """
   with_example(() => {
     write_file("events", events_with([("one-hour outage", "2027-01-03")]))
     expect run_command("{files} --today 2027-01-07") == CommandResult {
-      stdout: """
-        {before_gaps(expected_report.utf8_lossy())}
-
-        Trial outages held:
-          2027-01-03  one-hour outage  doesn't count: payroll hadn't had its notice  no calls logged
-
-        The usage log begins on 2026-12-26, and lacks:
-          2026-12-29
-
-        """,
+      stdout: expected_report.utf8_lossy().replace("The usage log", "{held}\n\nThe usage log"),
     }
   })
 }
@@ -306,8 +298,8 @@ test "an outage that's held today counts, and starts its soak" with scenarios {
     printed = required_report(events_with([(hour, "2027-01-07")]), usage_file)
     expect printed.contains(owed("2027-02-04"))
     expect printed.contains("(trial outage) 7 days left one-hour outage was held on 2027-01-07\n")
-    expect before_gaps(printed)
-      .ends_with("held:\n2027-01-07 one-hour outage counts no calls logged")
+    expect section(printed, "Trial outages held:").last()
+      == "2027-01-07 one-hour outage counts no calls logged"
   })
 }
 
@@ -323,12 +315,11 @@ test "a soak runs from the first outage that counts" with scenarios {
       (trial outage) needs action one-day outage can be held from 2027-01-13
       ads 9 days left
       """)
-    expect before_gaps(printed).ends_with("""
-      Trial outages held:
-      2027-01-03 one-hour outage doesn't count: payroll hadn't had its notice no calls logged
-      2027-01-05 one-hour outage counts called that day: ads
-      2027-01-06 one-hour outage counts no calls logged
-      """)
+    expect section(printed, "Trial outages held:") == [
+      "2027-01-03 one-hour outage doesn't count: payroll hadn't had its notice no calls logged",
+      "2027-01-05 one-hour outage counts called that day: ads",
+      "2027-01-06 one-hour outage counts no calls logged",
+    ]
   })
 }
 
@@ -360,8 +351,8 @@ test "an objection undoes an outage only if it was open all that day" with scena
   with_example(() => {
     printed = required_report(logs, usage_file)
     expect printed.contains(owed(removal))
-    expect before_gaps(printed)
-      .ends_with("2027-01-05 one-hour outage {verdict} called that day: ads")
+    expect section(printed, "Trial outages held:").last()
+      == "2027-01-05 one-hour outage {verdict} called that day: ads"
   })
 }
 
@@ -379,7 +370,8 @@ test "removal is permitted once both outages have soaked, whomever they hit" wit
   with_example(() => {
     printed = required_report(both_outages(), longer_log(rows), "--today 2027-02-03")
     expect printed.contains("Permitted stage: removal (5 of 5)\n")
-    expect before_gaps(printed).ends_with("2027-01-13 one-day outage counts {calls}")
+    expect section(printed, "Trial outages held:").last()
+      == "2027-01-13 one-day outage counts {calls}"
   })
 }
 
@@ -429,8 +421,8 @@ test "a last outage that doesn't count has to be held again" with scenarios {
   with_example(() => {
     printed = required_report(logs, log, "--today 2027-02-03")
     expect printed.contains("one-day outage (4 of 5)\n{owed("2027-02-24")}")
-    expect before_gaps(printed)
-      .ends_with("2027-01-13 one-day outage doesn't count: {reason} no calls logged")
+    expect section(printed, "Trial outages held:").last()
+      == "2027-01-13 one-day outage doesn't count: {reason} no calls logged"
   })
 }
 
@@ -520,7 +512,8 @@ test "a former user that calls again is a team with all its history" with scenar
     expect not printed.contains("Former users:")
     expect printed.contains("Permitted stage: announced (1 of 5)\n")
     expect printed.contains("Blocking warnings:\nlegacy needs action hasn't been told\n")
-    expect before_gaps(printed).ends_with("\nlegacy on 2027-01-04, after 5 days")
+    expect section(printed, "Returned after going quiet:")
+      == ["ads on 2027-01-05, after 6 days", "legacy on 2027-01-04, after 5 days"]
 
     rewound = report_with(log, "--today 2027-01-03 --rewind")
     expect rewound.contains("Permitted stage: warnings (2 of 5)\n")
@@ -547,8 +540,8 @@ test "a required outage counts without a former user's notice" with scenarios {
     write_file("events", events_with([(hour, "2027-01-05")]))
     printed = report_with(legacy_log(), "--today 2027-01-07")
     expect printed.contains(owed(removal))
-    expect before_gaps(printed)
-      .ends_with("2027-01-05 one-hour outage {verdict} called that day: ads")
+    expect section(printed, "Trial outages held:").last()
+      == "2027-01-05 one-hour outage {verdict} called that day: ads"
   })
 }
 

@@ -1,5 +1,5 @@
 import ./events { Events, Extension, Notice, Objection, Outage }
-import ./helpers { ads_records, day, legacy_records }
+import ./helpers { ads_records, day, legacy_records, section }
 import ./model { random_standing }
 import ./plan { Stage }
 import ./records { Records }
@@ -132,12 +132,6 @@ test "a former user's returns are left out, until it calls again" {
     .ends_with("quiet:\n  legacy  on 2027-01-06, after 4 days\n\n{no_gaps}")
 }
 
-// The lines under a heading, with one space between words.
-fn section(printed: Str, heading: Str) -> List<Text> {
-  found = printed.split_text("\n\n").first_where(one => one.starts_with(heading)) else return []
-  found.lines()[1..].map(line => line.words().list().join(" "))
-}
-
 test "the report points out every team that returned, and no other" (seed: u64) {
   found = random_standing(seed)
   returned = found.teams.filter(row => not row.returns.is_empty())
@@ -193,4 +187,20 @@ test "the days that the report lists are just those that the log lacks" (has_row
   }
 
   expect listed == List.filled_by(marks.size, on => on).filter(on => marks[on] == '?').map(day)
+}
+
+test "the sections come in one order" {
+  var records = legacy_records("x...x", -30)
+  records.events.objections = [Objection { team: "ads", raised: day(1), reason: "too slow" }]
+  records.events.outages = [Outage { stage: "brownout", held: day(4) }]
+  expect report_on(records, 5).split_text("\n\n").map(one => one.lines()[0]) == [
+    "Feature:           search-v1",
+    "Blocking brownout:",
+    "Blocking removed:",
+    "Team  Told        Replacement  Clock from  Last call   Quiet",
+    "Former users:",
+    "Returned after going quiet:",
+    "Trial outages held:",
+    "The usage log begins on 2026-12-02, and lacks:",
+  ]
 }
