@@ -53,6 +53,8 @@ test "withdrawing a replacement stops the clock, and the next one starts it afre
 test "events are read from JSON, and an impossible or misspelled one is refused" {
   expect parse(`{"notices": [{"team": "ads", "sent": "2027-01-04"}]}`)
     == Events { notices: [notice("ads", 3)] }
+  expect parse(`{"outages": [{"stage": "brownout", "held": "2027-01-04"}]}`)
+    == Events { outages: [Outage { stage: "brownout", held: day(3) }] }
   expect complaint(`{"extentions": []}`).contains("extentions")
   expect complaint(`{"notices": [{"team": "ads", "sent": "2027-02-30"}]}`).contains("sent")
 

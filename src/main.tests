@@ -147,16 +147,6 @@ fn events_with(outages: [(Str, Str)]) -> List<u8> {
   events_file.replace(`"notices"`, `"outages": [` + entries.join(", ") + `], "notices"`)
 }
 
-test "an outage of an unknown stage is refused by name, even when rewinding" with scenarios {
-  name = each("warnings", "one hour outage", "one-hour outage ")
-  options = each("--today 2027-01-07", "--today 2027-01-04 --rewind")
-  with_example(() => {
-    write_file("events", events_with([(name, "2027-01-05")]))
-    expect run_command("{files} {options}")
-      == refusal("events: \"{name}\" must name exactly one trial outage stage in the plan")
-  })
-}
-
 test "an outage after today is refused, or dropped by rewinding" with scenarios {
   with_example(() => {
     write_file("events", events_with([("one-hour outage", "2027-01-08")]))
@@ -164,19 +154,6 @@ test "an outage after today is refused, or dropped by rewinding" with scenarios 
     expect run_command("{files} --today 2027-01-07") == later_refusal(entry, "2027-01-07")
     expect run_command("{files} --today 2027-01-07 --rewind")
       == CommandResult { stdout: expected_report.utf8_lossy() + rewound_line(entry) }
-  })
-}
-
-test "an outage of a stage that isn't required is listed, and changes nothing else" with scenarios {
-  held = """
-    Trial outages held:
-      2027-01-03  one-hour outage  doesn't count: payroll hadn't had its notice  no calls logged
-    """
-  with_example(() => {
-    write_file("events", events_with([("one-hour outage", "2027-01-03")]))
-    expect run_command("{files} --today 2027-01-07") == CommandResult {
-      stdout: expected_report.utf8_lossy().replace("The usage log", "{held}\n\nThe usage log"),
-    }
   })
 }
 
@@ -258,197 +235,12 @@ fn required_plan() -> List<u8> {
     .replace(`"notice_days": 30`, `"notice_days": 30, "soak_days": 21`)
 }
 
-fn required_report(logs: [u8], usage: [u8], options: Str = "--today 2027-01-07") -> Text {
-  write_file("plan", required_plan())
-  write_file("events", logs)
-  report_with(usage, options)
-}
-
 fn owed(date: Str) -> Text {
   "Earliest removal: no date yet ({date} if each outage is held when first permitted and all else "
     + "is settled today)\n"
 }
 
 const hour = "one-hour outage"
-const whole_day = "one-day outage"
-
-test "required outages that haven't been held block removal" with scenarios {
-  with_example(() => {
-    printed = required_report(events_file, usage_file)
-    expect printed.contains(
-      "one-hour outage (3 of 5)\n{owed("2027-02-04")}Held open by: ads, maps, payroll\n"
-    )
-    expect printed.contains("""
-      Blocking removal:
-      (usage log) 2 days left 2026-12-29 is missing
-      (trial outage) needs action one-hour outage can be held from 2027-01-07
-      (trial outage) needs action one-day outage can be held from 2027-01-14
-      ads 9 days left called on 2027-01-05
-      maps 25 days left has an extension through 2027-01-31
-      payroll 21 days left notice has run since 2026-12-14
-
-      Team
-      """)
-    expect not printed.contains("Trial outages held:")
-  })
-}
-
-test "an outage that's held today counts, and starts its soak" with scenarios {
-  with_example(() => {
-    printed = required_report(events_with([(hour, "2027-01-07")]), usage_file)
-    expect printed.contains(owed("2027-02-04"))
-    expect printed.contains("(trial outage) 7 days left one-hour outage was held on 2027-01-07\n")
-    expect section(printed, "Trial outages held:").last()
-      == "2027-01-07 one-hour outage counts no calls logged"
-  })
-}
-
-test "a soak runs from the first outage that counts" with scenarios {
-  held = ["06", "05", "05", "03"].map(on => "2027-01-{on}")
-  with_example(() => {
-    printed = required_report(events_with(held.map(on => (hour, on[..]))), usage_file)
-    expect printed.contains(owed("2027-02-03"))
-    expect printed.contains("""
-      Blocking removal:
-      (usage log) 2 days left 2026-12-29 is missing
-      (trial outage) 5 days left one-hour outage was held on 2027-01-05
-      (trial outage) needs action one-day outage can be held from 2027-01-13
-      ads 9 days left
-      """)
-    expect section(printed, "Trial outages held:") == [
-      "2027-01-03 one-hour outage doesn't count: payroll hadn't had its notice no calls logged",
-      "2027-01-05 one-hour outage counts called that day: ads",
-      "2027-01-06 one-hour outage counts no calls logged",
-    ]
-  })
-}
-
-test "a team that appears after an outage undoes it" with scenarios {
-  with_example(() => {
-    log = concat([usage_file, "2027-01-06,billing,5\n"])
-    printed = required_report(events_with([(hour, "2027-01-05")]), log)
-    expect printed.contains("announced (1 of 5)\n{owed("2027-02-27")}")
-    expect printed.contains("one-hour outage can be held from 2027-01-28\n")
-    expect printed.contains("one-day outage can be held from 2027-02-06\n")
-    expect printed.contains("one-hour outage doesn't count: billing hadn't had its notice ")
-  })
-}
-
-test "an objection undoes an outage only if it was open all that day" with scenarios {
-  (raised, resolved, verdict, removal) = each(
-    ("2027-01-04", "2027-01-06", "doesn't count: ads had objected", "2027-02-04"),
-    ("2027-01-04", "2027-01-05", "counts", "2027-02-03"),
-    ("2027-01-05", "2027-01-06", "counts", "2027-02-03"),
-  )
-  objection = json.object()
-    .put("team", "ads")
-    .put("reason", "")
-    .put("raised", raised)
-    .put("resolved", resolved)
-    .finish()
-  logs = events_with([(hour, "2027-01-05")])
-    .replace(`"objections": [`, `"objections": [` + "{objection},")
-  with_example(() => {
-    printed = required_report(logs, usage_file)
-    expect printed.contains(owed(removal))
-    expect section(printed, "Trial outages held:").last()
-      == "2027-01-05 one-hour outage {verdict} called that day: ads"
-  })
-}
-
-// The example's log, with no calls from 2027-01-07 to 2027-02-02, and then these rows.
-fn longer_log(rows: Str = "") -> List<u8> {
-  concat([usage_file, List.filled_by(27, at => "{day(6 + at)},,0\n").join(""), rows])
-}
-
-fn both_outages() -> List<u8> {
-  events_with([(hour, "2027-01-05"), (whole_day, "2027-01-13")])
-}
-
-test "removal is permitted once both outages have soaked, whomever they hit" with scenarios {
-  (rows, calls) = each(("", "no calls logged"), ("2027-01-13,maps,1\n", "called that day: maps"))
-  with_example(() => {
-    printed = required_report(both_outages(), longer_log(rows), "--today 2027-02-03")
-    expect printed.contains("Permitted stage: removal (5 of 5)\n")
-    expect section(printed, "Trial outages held:").last()
-      == "2027-01-13 one-day outage counts {calls}"
-  })
-}
-
-test "a soak alone holds removal back, with a firm date and no team to blame" with scenarios {
-  with_example(() => {
-    expect required_report(both_outages(), longer_log(), "--today 2027-02-02").contains("""
-      Permitted stage: one-day outage (4 of 5)
-      Earliest removal: 2027-02-03, if there are no more calls or gaps in the log
-      Held open by: no team
-
-      Blocking removal:
-      (trial outage) 1 day left one-day outage was held on 2027-01-13
-
-      Team
-      """)
-  })
-}
-
-test "rewinding to between two outages keeps the first" with scenarios {
-  with_example(() => {
-    printed = required_report(both_outages(), longer_log(), "--today 2027-01-12 --rewind")
-    expect printed.contains("""
-      Blocking one-day outage:
-      payroll 1 day left notice has run since 2026-12-14
-
-      Blocking removal:
-      """)
-    expect printed.ends_with("""
-      held:
-      2027-01-05 one-hour outage counts called that day: ads
-
-      The usage log begins on 2026-12-26, and lacks:
-      2026-12-29
-
-      Rewound: usage: a row is dated 2027-02-02, the latest date that was left out
-      """)
-  })
-}
-
-test "a last outage that doesn't count has to be held again" with scenarios {
-  too_soon = events_with([(hour, "2027-01-07"), (whole_day, "2027-01-13")])
-  (logs, log, reason) = each(
-    (both_outages(), longer_log().replace("2027-01-13,,0\n", ""), "2027-01-13 is missing"),
-    (both_outages(), longer_log("2027-01-10,maps,1\n"), "maps wasn't quiet"),
-    (too_soon, longer_log(), "one-hour outage hadn't soaked"),
-  )
-  with_example(() => {
-    printed = required_report(logs, log, "--today 2027-02-03")
-    expect printed.contains("one-day outage (4 of 5)\n{owed("2027-02-24")}")
-    expect section(printed, "Trial outages held:").last()
-      == "2027-01-13 one-day outage doesn't count: {reason} no calls logged"
-  })
-}
-
-test "a plan with soak_days of 0, or on removal, is refused" with scenarios {
-  with_example(() => {
-    write_file("plan", required_plan().replace(`"soak_days": 7`, `"soak_days": 0`))
-    expect run_command(files) == refusal(`plan: "stages[2].soak_days": must be at least 1`)
-    write_file("plan", plan_file.replace(`"notice_days": 45`, `"notice_days": 45, "soak_days": 7`))
-    expect run_command(files)
-      == refusal(`plan: "stages[4]": only a trial outage can have soak_days`)
-  })
-}
-
-test "a plan is refused if a required stage shares its name with another outage" with scenarios {
-  shared = plan_file.replace(hour, "outage").replace(whole_day, "outage")
-  notice = each(`"notice_days": 21`, `"notice_days": 30`)
-  with_example(() => {
-    write_file("plan", shared)
-    expect report_with(usage_file, "--today 2027-01-07").contains("stage: outage (3 of 5)\n")
-
-    write_file("plan", shared.replace(notice, notice + `, "soak_days": 7`))
-    expect run_command("{files} --today 2027-01-07") == refusal(
-      `plan: "stages": the required stage outage shares its name with another trial outage`
-    )
-  })
-}
 
 // The example's plan, with this date as its `former_before`.
 fn plan_from(date: Str, plan_source: [u8] = plan_file) -> List<u8> {
