@@ -228,149 +228,11 @@ test "a damaged file gives a report or a refusal, and never a crash" (
   })
 }
 
-// The example's plan, with both of its outages required.
-fn required_plan() -> List<u8> {
-  plan_file
-    .replace(`"notice_days": 21`, `"notice_days": 21, "soak_days": 7`)
-    .replace(`"notice_days": 30`, `"notice_days": 30, "soak_days": 21`)
-}
-
-fn owed(date: Str) -> Text {
-  "Earliest removal: no date yet ({date} if each outage is held when first permitted and all else "
-    + "is settled today)\n"
-}
-
 const hour = "one-hour outage"
 
 // The example's plan, with this date as its `former_before`.
 fn plan_from(date: Str, plan_source: [u8] = plan_file) -> List<u8> {
   plan_source.replace(`"stages"`, `"former_before": "` + date + `", "stages"`)
-}
-
-fn legacy_log(rows: Str = "") -> List<u8> { concat([usage_file, "2023-05-02,legacy,7\n", rows]) }
-
-test "a former user is listed between the table and the returns" with scenarios {
-  section = "Former users:\n  legacy  last called on 2023-05-02\n"
-  date = each("2026-01-01", "2023-05-03")
-  with_example(() => {
-    write_file("plan", plan_from(date))
-    write_file("usage", legacy_log())
-    expect run_command("{files} --today 2027-01-07") == CommandResult {
-      stdout: expected_report.utf8_lossy()
-        .replace("\nReturned", "\n{section}\nReturned")
-        .replace("2026-12-26, and lacks:", "2023-05-02, and lacks:\n  2023-05-03 to 2026-12-25"),
-    }
-  })
-}
-
-test "a name isn't former if it called on the date, or is planned for" with scenarios {
-  plan_source = each(
-    plan_from("2023-05-02"),
-    copy plan_file,
-    plan_from("2026-01-01").replace(`"payroll"`, `"payroll", "legacy"`),
-  )
-  with_example(() => {
-    write_file("plan", plan_source)
-    printed = report_with(legacy_log(), "--today 2027-01-07")
-    expect not printed.contains("Former users:")
-    expect printed.contains("""
-      Permitted stage: announced (1 of 5)
-      Earliest removal: no date yet (2027-02-21 if all that needs action is settled today)
-      """)
-    expect printed.contains("Blocking warnings:\nlegacy needs action hasn't been told\n")
-  })
-}
-
-test "a name that has been told gets all its notice, however old its calls" with scenarios {
-  notice = `{"team": "legacy", "sent": "2027-01-04"},`
-  with_example(() => {
-    write_file("plan", plan_from("2026-01-01"))
-    write_file("events", events_file.replace(`"notices": [`, `"notices": [` + notice))
-    printed = report_with(legacy_log(), "--today 2027-01-07")
-    expect not printed.contains("Former users:")
-    expect printed.contains("""
-      Permitted stage: announced (1 of 5)
-      Earliest removal: 2027-02-18, if there are no more calls or gaps in the log
-      """)
-    expect printed.contains("Blocking warnings:\nlegacy 4 days left ")
-  })
-}
-
-test "a former user that calls again is a team with all its history" with scenarios {
-  log = legacy_log("2027-01-04,legacy,1\n")
-  with_example(() => {
-    write_file("plan", plan_from("2026-01-01"))
-    printed = report_with(log, "--today 2027-01-07")
-    expect not printed.contains("Former users:")
-    expect printed.contains("Permitted stage: announced (1 of 5)\n")
-    expect printed.contains("Blocking warnings:\nlegacy needs action hasn't been told\n")
-    expect section(printed, "Returned after going quiet:")
-      == ["ads on 2027-01-05, after 6 days", "legacy on 2027-01-04, after 5 days"]
-
-    rewound = report_with(log, "--today 2027-01-03 --rewind")
-    expect rewound.contains("Permitted stage: warnings (2 of 5)\n")
-    expect rewound.ends_with("""
-      Former users:
-      legacy last called on 2023-05-02
-
-      The usage log begins on 2023-05-02, and lacks:
-      2023-05-03 to 2026-12-25
-      2026-12-29
-
-      Rewound: usage: a row is dated 2027-01-06, the latest date that was left out
-      """)
-  })
-}
-
-test "a required outage counts without a former user's notice" with scenarios {
-  (plan_source, verdict, removal) = each(
-    (plan_from("2026-01-01", required_plan()), "counts", "2027-02-03"),
-    (required_plan(), "doesn't count: legacy hadn't had its notice", "2027-02-27"),
-  )
-  with_example(() => {
-    write_file("plan", plan_source)
-    write_file("events", events_with([(hour, "2027-01-05")]))
-    printed = report_with(legacy_log(), "--today 2027-01-07")
-    expect printed.contains(owed(removal))
-    expect section(printed, "Trial outages held:").last()
-      == "2027-01-05 one-hour outage {verdict} called that day: ads"
-  })
-}
-
-test "a feature with only former users has no table, and may be removed" with scenarios {
-  rows = "2023-05-02,legacy,7\n2024-11-30,atlas,1\n2026-12-30,atlas,0\n"
-  quiet = List.filled_by(10, at => "{day(at - 4)},,0\n").join("")
-  with_example(() => {
-    write_file("plan", plan_from("2026-01-01").replace(`"teams": ["payroll"],`, ""))
-    write_file("events", "\{}")
-    write_file("usage", "{header}{rows}{quiet}")
-    expect run_command("{files} --today 2027-01-07") == CommandResult {
-      stdout: """
-        Feature:           search-v1
-        Today:             2027-01-07
-        Permitted stage:   removal (5 of 5)
-        Earliest removal:  today
-        Held open by:      no team
-
-        Former users:
-          atlas   last called on 2024-11-30
-          legacy  last called on 2023-05-02
-
-        The usage log begins on 2023-05-02, and lacks:
-          2023-05-03 to 2024-11-29
-          2024-12-01 to 2026-12-27
-
-        """,
-    }
-  })
-}
-
-test "a former_before that isn't a date is refused" with scenarios {
-  with_example(() => {
-    write_file("plan", plan_from("2026-02-30"))
-    ran = run_command("{files} --today 2027-01-07")
-    expect ran.exit_code == 2 and ran.stdout == "" and ran.stderr.contains("former_before")
-  })
 }
 
 // A log with a column of notes. It has no calls from 2027-01-22 to 2027-01-30, and then these rows,
@@ -434,47 +296,6 @@ test "a former_before of today is accepted, and kept by rewinding" with scenario
     write_file("plan", plan_from("2027-01-07"))
     expect report_with(billing_log(), options)
       .contains("Former users:\nbilling last called on 2027-01-06\n")
-  })
-}
-
-// The report with a `former_before` of 2026-01-01, legacy's old call, and this entry in that list.
-fn legacy_report(list: Str, entry: Str) -> Text {
-  write_file("plan", plan_from("2026-01-01"))
-  write_file("events", events_file.replace("\"{list}\": [", "\"{list}\": [{entry},"))
-  report_with(legacy_log(), "--today 2027-01-07")
-}
-
-const legacy_row = "\nlegacy - 2026-11-16 - 2023-05-02 8 days\n"
-const legacy_as_former = "\nFormer users:\nlegacy last called on 2023-05-02\n"
-
-test "a name that was granted an extension on or after former_before isn't former" with scenarios {
-  (granted, is_former) = each(("2027-01-02", false), ("2026-01-01", false), ("2025-12-31", true))
-  extension = `{"team": "legacy", "through": "2027-03-01", "granted": "` + granted + `"}`
-  (stage, removal) = if is_former {
-    ("one-hour outage (3 of 5)", "2027-03-02, if there are no more calls or gaps in the log")
-  } else {
-    ("announced (1 of 5)", "no date yet (2027-03-02 if all that needs action is settled today)")
-  }
-
-  with_example(() => {
-    printed = legacy_report("extensions", extension)
-    expect printed.contains("Permitted stage: {stage}\nEarliest removal: {removal}\n")
-    expect printed.contains(legacy_as_former) == is_former
-    expect printed.contains(legacy_row) != is_former
-    expect printed.ends_with("on 2023-05-02, and lacks:\n2023-05-03 to 2026-12-25\n2026-12-29")
-  })
-}
-
-test "a name that objected on or after former_before isn't former" with scenarios {
-  (dates, is_former, stage) = each(
-    (`"raised": "2026-01-01", "resolved": "2026-01-05"`, false, "announced (1 of 5)"),
-    (`"raised": "2025-12-31"`, true, "warnings (2 of 5)"),
-  )
-  with_example(() => {
-    printed = legacy_report("objections", `{"team": "legacy", "reason": "", ` + dates + `}`)
-    expect printed.contains("Permitted stage: {stage}\n")
-    expect printed.contains(legacy_as_former) == is_former
-    expect printed.contains(legacy_row) != is_former
   })
 }
 

@@ -5,7 +5,7 @@ import time { Date }
 import server/scenarios { CommandResult, run_command }
 import ../events { Events, Outage }
 import ../main
-import ../plan { Plan }
+import ../plan { Plan, Soak }
 
 pub data Files { plan: Text, events: Text, usage: Text }
 
@@ -35,7 +35,7 @@ pub fn Files.with_events(self, change: fn(edit Events)) -> Files {
   Files { ..self, events: json.encode(changed) }
 }
 
-pub fn Files.with_soak(self, stage: Str, days: Int) -> Files {
+pub fn Files.with_soak(self, stage: Str, days: Soak) -> Files {
   @with_plan(changed => {
     at = changed.stages.find_where(one => one.name == stage) else panic("the plan has that stage")
     changed.stages[at].soak_days = days
@@ -46,9 +46,15 @@ pub fn Files.with_both_outages_required(self) -> Files {
   @with_soak(hour, 7).with_soak(whole_day, 21)
 }
 
+pub fn Files.with_former_before(self, cutoff: Str) -> Files {
+  @with_plan(changed => { changed.former_before = date(cutoff) })
+}
+
 pub fn Files.with_outage(self, stage: Str, held: Str) -> Files {
   @with_events(logs => logs.outages.push(Outage { stage, held: date(held) }))
 }
+
+pub fn Files.with_empty_log(self) -> Files { Files { ..self, usage: "date,team,calls\n" } }
 
 pub fn Files.with_row(self, row: Str) -> Files { Files { ..self, usage: "{@usage}{row}\n" } }
 
@@ -83,6 +89,12 @@ pub fn Files.report(self, today: Str = example_today, rewind: Bool = false) -> T
 
 pub fn refusal(message: Str) -> CommandResult {
   CommandResult { exit_code: 2, stderr: "retirement: {message}\n" }
+}
+
+// The report's line for a removal date that depends on an owed outage.
+pub fn removal_if_held(on: Str) -> Text {
+  "Earliest removal: no date yet ({on} if each outage is held when first permitted and all else "
+    + "is settled today)\n"
 }
 
 // This is for text that no value could give. Unlike `replace`, it fails if the pattern misses.

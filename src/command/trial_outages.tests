@@ -2,7 +2,9 @@
 import server/scenarios { CommandResult }
 import ../events { Objection }
 import ../helpers { section }
-import ./files { Files, date, example, example_report, hour, refusal, replaced, whole_day }
+import ./files {
+  Files, date, example, example_report, hour, refusal, removal_if_held, replaced, whole_day,
+}
 
 with scenarios
 
@@ -14,11 +16,6 @@ fn both_held() -> Files {
 
 // Nobody calls again, up to the day before the second outage has soaked.
 fn both_held_then_quiet() -> Files { both_held().with_quiet_days("2027-01-07", "2027-02-02") }
-
-fn removal_if_held(on: Str) -> Text {
-  "Earliest removal: no date yet ({on} if each outage is held when first permitted and all else "
-    + "is settled today)\n"
-}
 
 fn outages_in(printed: Str) -> List<Text> { section(printed, "Trial outages held:") }
 
