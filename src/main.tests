@@ -1,5 +1,4 @@
 // These tests run the real main on a simulated machine.
-import json
 import server/scenarios { CommandResult, run_command, write_file }
 import ./events { Extension, Notice, Objection, Outage, Replacement }
 import ./helpers { day, section }
@@ -26,28 +25,10 @@ fn refusal(message: Str) -> CommandResult {
   CommandResult { exit_code: 2, stderr: "retirement: {message}\n" }
 }
 
-fn later_refusal(entry: Str, today: Str) -> CommandResult {
-  advice = "correct it, or pass --rewind to leave out later entries"
-  refusal("{entry}, which is after {today}: {advice}")
-}
-
-fn rewound_line(entry: Str) -> Text { "\nRewound: {entry}, the latest date that was left out\n" }
-
 test "the example gives its report" with scenarios {
   with_example(() => {
     expect run_command("{files} --today 2027-01-07")
       == CommandResult { stdout: expected_report.utf8_lossy() }
-  })
-}
-
-test "a past day needs --rewind" with scenarios {
-  with_example(() => {
-    expect run_command("{files} --today 2026-11-22")
-      == later_refusal("usage: a row is dated 2027-01-06", "2026-11-22")
-
-    rewound = run_command("{files} --today 2026-11-22 --rewind").stdout
-    expect rewound.contains("objected on 2026-11-20: v2 has no paging")
-    expect not rewound.contains("extension")
   })
 }
 
@@ -140,23 +121,6 @@ test "a rewound outage needs the day before the one that it's rewound to" with s
   })
 }
 
-// The example's events, with these outages, each as its stage and its date.
-fn events_with(outages: [(Str, Str)]) -> List<u8> {
-  entries =
-    outages.map(((stage, held)) => json.object().put("stage", stage).put("held", held).finish())
-  events_file.replace(`"notices"`, `"outages": [` + entries.join(", ") + `], "notices"`)
-}
-
-test "an outage after today is refused, or dropped by rewinding" with scenarios {
-  with_example(() => {
-    write_file("events", events_with([("one-hour outage", "2027-01-08")]))
-    entry = "events: the entry for one-hour outage in outages is dated 2027-01-08"
-    expect run_command("{files} --today 2027-01-07") == later_refusal(entry, "2027-01-07")
-    expect run_command("{files} --today 2027-01-07 --rewind")
-      == CommandResult { stdout: expected_report.utf8_lossy() + rewound_line(entry) }
-  })
-}
-
 test "a file that's missing or wrong is named" with scenarios {
   with_example(() => {
     expect run_command("plan events nowhere") == refusal("nowhere: no such file or folder")
@@ -228,13 +192,6 @@ test "a damaged file gives a report or a refusal, and never a crash" (
   })
 }
 
-const hour = "one-hour outage"
-
-// The example's plan, with this date as its `former_before`.
-fn plan_from(date: Str, plan_source: [u8] = plan_file) -> List<u8> {
-  plan_source.replace(`"stages"`, `"former_before": "` + date + `", "stages"`)
-}
-
 // A log with a column of notes. It has no calls from 2027-01-22 to 2027-01-30, and then these rows,
 // from line 11. Each of its own dates ends with the suffix.
 fn noted_log(suffix: Str, rows: [Text]) -> Text {
@@ -269,135 +226,9 @@ test "a note of two lines is refused, whether or not it looks like a row" with s
   })
 }
 
-fn billing_log() -> List<u8> { concat([usage_file, "2027-01-06,billing,5000\n"]) }
-
-test "a former_before after today is refused, or left out by rewinding" with scenarios {
-  date = each("2072-01-01", "2027-01-08")
-  with_example(() => {
-    write_file("plan", plan_from(date))
-    write_file("usage", billing_log())
-    entry = "plan: former_before is dated {date}"
-    expect run_command("{files} --today 2027-01-07") == later_refusal(entry, "2027-01-07")
-    expect run_command("{files} --today 2027-01-07 --rewind").stdout.ends_with(rewound_line(entry))
-
-    rewound = report_with(billing_log(), "--today 2027-01-07 --rewind")
-    expect not rewound.contains("Former users:")
-    expect rewound.contains("""
-      Permitted stage: announced (1 of 5)
-      Earliest removal: no date yet (2027-02-21 if all that needs action is settled today)
-      """)
-    expect rewound.contains("Blocking warnings:\nbilling needs action hasn't been told\n")
-  })
-}
-
-test "a former_before of today is accepted, and kept by rewinding" with scenarios {
-  options = each("--today 2027-01-07", "--today 2027-01-07 --rewind")
-  with_example(() => {
-    write_file("plan", plan_from("2027-01-07"))
-    expect report_with(billing_log(), options)
-      .contains("Former users:\nbilling last called on 2027-01-06\n")
-  })
-}
-
 // The example's log, with no calls from 2027-01-07 to 2027-01-31.
 fn january_log() -> List<u8> {
   concat([usage_file, List.filled_by(25, at => "{day(6 + at)},,0\n").join("")])
-}
-
-test "a mistyped objection is named, whether it's refused or rewound" with scenarios {
-  objection = `{"team": "ads", "raised": "2027-12-20", "reason": ""},`
-  entry = "events: the entry for ads in objections is dated 2027-12-20"
-  command = "{files} --today 2027-02-01"
-  with_example(() => {
-    write_file("usage", january_log())
-    without = run_command(command)
-    expect without.stdout.contains("Permitted stage:   removal (5 of 5)\n")
-    expect run_command("{command} --rewind") == without
-
-    write_file("events", events_file.replace(`"objections": [`, `"objections": [` + objection))
-    expect run_command(command) == later_refusal(entry, "2027-02-01")
-    expect run_command("{command} --rewind")
-      == CommandResult { stdout: without.stdout + rewound_line(entry) }
-  })
-}
-
-// Every date in the files that can't be after today, and what the command should call its entry.
-table Field     | entry: Str {
-  former_before | "plan: former_before"
-  row_date      | "usage: a row"
-  sent          | "events: the entry for mail in notices"
-  released      | "events: the entry for v3 in replacements"
-  withdrawn     | "events: the entry for v4 in replacements"
-  raised        | "events: the entry for ads in objections"
-  resolved      | "events: the entry for payroll in objections"
-  granted       | "events: the entry for billing in extensions"
-  held          | "events: the entry for one-hour outage in outages"
-}
-
-// Writes the example's files with one more entry for each of these dates, and returns its records.
-fn write_example_with(dates: Map<Field, time.Date>) -> Records {
-  var planned = plan.parse(plan_file), logs = events.parse(events_file), rows = ""
-  for field, date in dates {
-    match field {
-      :former_before => planned.former_before = date
-      :row_date => rows = "{date},,0\n"
-      :sent => logs.notices.push(Notice { team: "mail", sent: date })
-      :released => logs.replacements.push(Replacement { name: "v3", released: date, team: "ads" })
-      :withdrawn =>
-        logs.replacements.push(Replacement { name: "v4", released: day(0), withdrawn: date })
-      :raised => logs.objections.push(Objection { team: "ads", raised: date, reason: "" })
-      :resolved => logs.objections.push(Objection {
-        team: "payroll",
-        raised: day(0),
-        reason: "",
-        resolved: date,
-      })
-      :granted =>
-        logs.extensions.push(Extension { team: "billing", granted: date, through: day(99) })
-      :held => logs.outages.push(Outage { stage: hour, held: date })
-    }
-  }
-
-  log = usage_file.utf8_lossy() + rows
-  write_file("plan", json.encode(planned))
-  write_file("events", json.encode(logs))
-  write_file("usage", log)
-  Records { plan: planned, events: logs, usage: usage_csv.parse(log) }
-}
-
-// There are few days, so that entries often tie.
-type NearbyDay = Int where 5 <= it <= 9
-
-test "the latest entry is named exactly when it's after today" (drawn: List<(Field, NearbyDay)>)
-    with scenarios {
-  set_time_limit(120s)
-  today = day(6)
-  dates = Map.of(drawn, ((field, on)) => (field, day(on)))
-  latest = dates.values().max() else today
-  with_example(() => {
-    printed = report.text(standing.assess(write_example_with(dates).as_of(today), today))
-    plain = run_command("{files} --today {today}")
-    rewound = run_command("{files} --today {today} --rewind")
-    if latest <= today {
-      expect plain == CommandResult { stdout: printed } and rewound == plain
-    } else {
-      entries = dates.keys()
-        .filter(field => dates.get(field) == latest)
-        .map(field => "{field.entry} is dated {latest}")
-      expect entries.map(entry => later_refusal(entry, "{today}")).has(plain)
-      expect entries
-        .map(entry => CommandResult { stdout: printed + rewound_line(entry) })
-        .has(rewound)
-    }
-  })
-}
-
-test "a name that was left out can't forge a line" with scenarios {
-  with_example(() => {
-    write_file("events", `{"notices": [{"team": "a\nb", "sent": "2027-12-20"}]}`)
-    expect run_command("{files} --today 2027-01-07 --rewind").stdout
-      .ends_with(rewound_line("events: the entry for a\u{fffd}b in notices is dated 2027-12-20"))
-  })
 }
 
 test "an old gap blocks nothing, but is listed" with scenarios {
@@ -425,13 +256,5 @@ test "every report ends with what the log lacks" with scenarios {
   with_example(() => {
     write_file("usage", log)
     expect run_command("{files} --today {today}").stdout.ends_with("\n\nThe usage log {ending}\n")
-  })
-}
-
-test "the day that's rewound to isn't missing" with scenarios {
-  section = "\n\nThe usage log begins on 2026-12-26, and lacks no day.\n"
-  with_example(() => {
-    expect run_command("{files} --today 2026-12-29 --rewind").stdout
-      .ends_with(section + rewound_line("usage: a row is dated 2027-01-06"))
   })
 }

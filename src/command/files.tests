@@ -6,6 +6,8 @@ import server/scenarios { CommandResult, run_command }
 import ../events { Events, Outage }
 import ../main
 import ../plan { Plan, Soak }
+import ../records { Records }
+import ../usage_csv
 
 pub data Files { plan: Text, events: Text, usage: Text }
 
@@ -62,6 +64,11 @@ pub fn Files.with_row(self, row: Str) -> Files { Files { ..self, usage: "{@usage
 pub fn Files.with_quiet_days(self, first: Str, last: Str) -> Files {
   rows = date(first).through(date(last)).map(quiet => "{quiet},,0\n")
   Files { ..self, usage: @usage + rows.join("") }
+}
+
+// What the library reads from these files.
+pub fn Files.records(self) -> Records {
+  Records { plan: plan.parse(@plan), events: events.parse(@events), usage: usage_csv.parse(@usage) }
 }
 
 // Runs the scene on a machine that has these files, named plan, events and usage.
