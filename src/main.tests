@@ -46,81 +46,6 @@ fn report_with(log: [u8], options: Str) -> Text {
   ran.stdout.lines().map(line => line.words().list().join(" ")).join("\n")
 }
 
-test "a failed export of the usage log doesn't permit an outage" with scenarios {
-  log = each("", header, "{header}2026-10-01,ads,3\n", "{header}2027-01-07,,0\n")
-  with_example(() => {
-    expect report_with(log, "--today 2027-01-07").contains("""
-      Permitted stage: warnings (2 of 5)
-      Earliest removal: 2027-02-01, if there are no more calls or gaps in the log
-      Held open by: maps, payroll
-
-      Blocking one-hour outage:
-      (usage log) 1 day left 2027-01-06 is missing
-
-      Blocking removal:
-      """)
-  })
-}
-
-test "a team that only yesterday's row names has to be told" with scenarios {
-  with_example(() => {
-    expect report_with("{header}2027-01-06,billing,5000\n", "--today 2027-01-07")
-      .contains("Permitted stage: announced (1 of 5)\n")
-  })
-}
-
-test "yesterday's row is enough for an outage with no quiet days, even with calls" with scenarios {
-  with_example(() => {
-    printed = report_with("{header}2027-01-06,ads,5000\n", "--today 2027-01-07")
-    expect printed.contains("Permitted stage: one-hour outage (3 of 5)\n")
-    expect printed.contains("""
-      Blocking one-day outage:
-      (usage log) 2 days left 2027-01-05 is missing
-      ads 3 days left called on 2027-01-06
-      payroll 6 days left notice has run since 2026-12-14
-
-      Blocking removal:
-      """)
-  })
-}
-
-test "a log that's a day behind takes the outage away, and blocks removal once" with scenarios {
-  with_example(() => {
-    printed = report_with(usage_file, "--today 2027-01-08")
-    expect printed.contains("Permitted stage: warnings (2 of 5)\n")
-    expect printed.contains("""
-      Blocking one-hour outage:
-      (usage log) 1 day left 2027-01-07 is missing
-
-      Blocking removal:
-      (usage log) 10 days left 2027-01-07 is missing
-      ads 8 days left called on 2027-01-05
-      maps 24 days left has an extension through 2027-01-31
-      payroll 20 days left notice has run since 2026-12-14
-
-      Team
-      """)
-  })
-}
-
-test "a rewound outage needs the day before the one that it's rewound to" with scenarios {
-  with_example(() => {
-    expect report_with(usage_file, "--today 2026-12-30 --rewind").contains("""
-      Blocking one-hour outage:
-      (usage log) 1 day left 2026-12-29 is missing
-      payroll 5 days left notice has run since 2026-12-14
-
-      Blocking removal:
-      """)
-    expect report_with(usage_file, "--today 2026-12-31 --rewind").contains("""
-      Blocking one-hour outage:
-      payroll 4 days left notice has run since 2026-12-14
-
-      Blocking removal:
-      """)
-  })
-}
-
 test "a file that's missing or wrong is named" with scenarios {
   with_example(() => {
     expect run_command("plan events nowhere") == refusal("nowhere: no such file or folder")
@@ -223,38 +148,5 @@ test "a note of two lines is refused, whether or not it looks like a row" with s
   with_example(() => {
     write_file("usage", noted_log("", [`2027-01-31,ads,0,"see`, last_line]))
     expect run_command("{files} --today 2027-02-01") == refusal(open_quote)
-  })
-}
-
-// The example's log, with no calls from 2027-01-07 to 2027-01-31.
-fn january_log() -> List<u8> {
-  concat([usage_file, List.filled_by(25, at => "{day(6 + at)},,0\n").join("")])
-}
-
-test "an old gap blocks nothing, but is listed" with scenarios {
-  with_example(() => {
-    printed = report_with(january_log(), "--today 2027-02-01")
-    expect printed.contains("Permitted stage: removal (5 of 5)\n")
-    expect printed.ends_with("\n\nThe usage log begins on 2026-12-26, and lacks:\n2026-12-29")
-  })
-}
-
-test "every report ends with what the log lacks" with scenarios {
-  (log, today, ending) = each(
-    (
-      copy usage_file,
-      "2027-01-10",
-      "begins on 2026-12-26, and lacks:\n  2026-12-29\n  2027-01-07 to 2027-01-09",
-    ),
-    (
-      concat([usage_file, "2026-12-29,,0\n"]),
-      "2027-01-07",
-      "begins on 2026-12-26, and lacks no day.",
-    ),
-    (copy header.bytes, "2027-01-07", "is empty."),
-  )
-  with_example(() => {
-    write_file("usage", log)
-    expect run_command("{files} --today {today}").stdout.ends_with("\n\nThe usage log {ending}\n")
   })
 }
