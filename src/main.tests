@@ -1,6 +1,6 @@
 // The command as a whole. The tests of its rules are in command/, by subject.
 import server/scenarios { CommandResult, run_command, write_file }
-import ./command/files { example, example_report, refusal }
+import ./command/files { Files, example, example_report, refusal, replaced }
 
 with scenarios
 
@@ -27,6 +27,17 @@ test "a file that's missing or wrong is named" {
   expect example.with_empty_log().with_row("2027-01-01,,5").run()
     == refusal("usage: calls need a team, on line 2")
   expect example.run("2027-02-30").exit_code == 2
+}
+
+test "only the log's dates may have a time or a zone" {
+  events = replaced(example.events, "2026-11-02", "2026-11-02Z")
+  plan = replaced(example.plan, `"stages"`, `"former_before": "2026-01-01 00:00:00", "stages"`)
+  ran = each(
+    example.run("2027-01-07T00:00:00"),
+    Files { ..example, events }.run(),
+    Files { ..example, plan }.run(),
+  )
+  expect ran.exit_code == 2 and ran.stdout == "" and ran.stderr.contains("must be a date")
 }
 
 table Input | contents: Str {

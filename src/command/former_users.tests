@@ -1,7 +1,7 @@
 // Who is a former user, and what that changes in the report.
 import time { Date }
 import server/scenarios { CommandResult }
-import ../events { Extension, Notice, Objection }
+import ../events { Extension, Notice, Objection, Replacement }
 import ../helpers { section }
 import ./files { Files, date, example, example_report, hour, removal_if_held, replaced }
 
@@ -142,4 +142,16 @@ test "a name that objected on or after former_before isn't former" {
   expect printed.contains("Permitted stage: {stage}\n")
   expect printed.contains(legacy_as_former) == is_former
   expect printed.contains(legacy_as_team) != is_former
+}
+
+test "a later resolution, or a replacement of its own, leaves a name former" {
+  lately = date("2027-01-02")
+  objection = Objection { team: "legacy", raised: date("2025-12-31"), reason: "", resolved: lately }
+  replacement = Replacement { name: "legacy-v2", released: lately, team: "legacy" }
+  printed = legacy_left()
+    .with_events(logs => logs.objections.push(objection))
+    .with_events(logs => logs.replacements.push(replacement))
+    .report()
+  expect printed.contains("Permitted stage: one-hour outage (3 of 5)\n")
+  expect printed.contains(legacy_as_former)
 }

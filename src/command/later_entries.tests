@@ -31,6 +31,17 @@ test "the day that's rewound to isn't missing" {
     .ends_with(gaps + rewound_line("usage: a row is dated 2027-01-06"))
 }
 
+test "rewinding to before the log's first day leaves it empty" {
+  printed = example.report("2026-11-22", rewind: true)
+  expect printed.contains("""
+    Permitted stage: announced (1 of 5)
+    Earliest removal: no date yet (2027-01-06 if all that needs action is settled today)
+    """)
+  expect printed.contains("\npayroll needs action hasn't been told\n")
+  expect example.run("2026-11-22", rewind: true).stdout
+    .ends_with("\n\nThe usage log is empty.\n" + rewound_line("usage: a row is dated 2027-01-06"))
+}
+
 test "an outage after today is refused, or dropped by rewinding" {
   given = example.with_outage(hour, "2027-01-08")
   entry = "events: the entry for one-hour outage in outages is dated 2027-01-08"

@@ -15,6 +15,13 @@ fn with_noted_log(suffix: Str, rows: [Text]) -> Files {
   Files { ..example, usage: "date,team,calls,note\n{quiet}{rows.join("\n")}\n" }
 }
 
+// The example, with these names after the log's header and these cells after each row.
+fn with_columns(names: Str, cells: Str) -> Files {
+  lines = example.usage.lines()
+  rows = lines[1..].map(row => "{row},{cells}\n")
+  Files { ..example, usage: "{lines[0]},{names}\n{rows.join("")}" }
+}
+
 const open_quote = "usage: a quote isn't closed, on line 11"
 
 test "the command reads every line that the library does" (sample: Sample) {
@@ -61,4 +68,16 @@ test "a note of two lines is refused, whether or not it looks like a row" {
   last_line = each(`2027-01-31,maps,900"`, `the wiki"`)
   expect with_noted_log("", [`2027-01-31,ads,0,"see`, last_line]).run("2027-02-01")
     == refusal(open_quote)
+}
+
+test "a lone CR is refused outside quotes, and is part of the cell inside them" {
+  expect Files { ..example, usage: replaced(example.usage, "\n", "\r") }.run()
+    == refusal("usage: a CR isn't followed by an LF, on line 1 (a line has to end in LF or CRLF)")
+  expect with_columns("note", "\"a\rb\"").run() == CommandResult { stdout: example_report }
+}
+
+test "extra columns are ignored, unless two have the same name" {
+  expect with_columns("note,note", "a,b").run()
+    == refusal("usage: two columns have the same name, on line 1")
+  expect with_columns("note,region", "a,b").run() == CommandResult { stdout: example_report }
 }

@@ -80,6 +80,22 @@ test "an outage that's held today counts, and starts its soak" {
   expect outages_in(printed) == ["2027-01-07 one-hour outage counts no calls logged"]
 }
 
+test "today's outage stops counting tomorrow, until its day is logged" {
+  given = example.with_soak(hour, 7).with_outage(hour, "2027-01-07")
+  counts = "2027-01-07 one-hour outage counts no calls logged"
+  expect outages_in(given.report()) == [counts]
+
+  unlogged = given.report("2027-01-08")
+  expect outages_in(unlogged)
+    == ["2027-01-07 one-hour outage doesn't count: 2027-01-07 is missing no calls logged"]
+  expect unlogged.contains("Permitted stage: warnings (2 of 5)\n")
+  expect unlogged.contains("one-hour outage can be held from 2027-01-09\n")
+
+  logged = given.with_row("2027-01-07,,0").report("2027-01-08")
+  expect outages_in(logged) == [counts]
+  expect logged.contains("(trial outage) 6 days left one-hour outage was held on 2027-01-07\n")
+}
+
 test "a team that appears after an outage undoes it" {
   printed = required().with_outage(hour, "2027-01-05").with_row("2027-01-06,billing,5").report()
   expect printed.contains("announced (1 of 5)\n{removal_if_held("2027-02-27")}")
