@@ -2,11 +2,12 @@
 part proofs/standing
 
 import time { Date, DayNumber }
-import ./blockers { Blocker, clear_within, is_owed, lapse_within, permits, would_permit }
+import ./blockers { Blocker, clear_within, lapse_within }
 import ./events { is_by }
 import ./outages { History, OutageStanding }
 import ./plan { Name, Stage, Team }
 import ./records { FormerUser, Records, Source, UnknownStage, is_in_name_order }
+import ./rules { is_owed, permits, would_permit }
 import ./usage { Gap, Return }
 
 pub data Standing {
@@ -116,7 +117,7 @@ pub fn assess(records: Records, today: Date) -> Standing {
     every team: Team {
       result.holdouts.has(team)
         == (records.names(team)
-          and not blockers.team_allows(records, records.plan.removal(), team, now))
+          and not rules.team_allows(records, records.plan.removal(), team, now))
     }
   }
 
@@ -272,7 +273,7 @@ pub fn assess(records: Records, today: Date) -> Standing {
     else panic("nothing holds an announcement back")
 
   prove every at in 0..furthest { stages[at].blockers.is_empty() } by {
-    blockers.stages_come_in_order(records, today, at, furthest)
+    rules.stages_come_in_order(records, today, at, furthest)
   }
 
   prove stages.count(one => one.blockers.is_empty()) == furthest + 1 by {

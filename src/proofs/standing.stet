@@ -33,7 +33,7 @@ spec fn are_unsoaked_before(found: [Blocker], records: Records, at: Int, today: 
     and every day: DayNumber {
       day < now
         or clear_within(found, day - now)
-          == every earlier in 0..at { blockers.would_soak(records, earlier, today, day) }
+          == every earlier in 0..at { rules.would_soak(records, earlier, today, day) }
     }
 }
 
@@ -49,7 +49,7 @@ spec fn is_unsoaked(found: [Blocker], records: Records, at: Int, today: Date) ->
       day < now or lapse_within(found, day - now) == has_soaked(records, at, today, day)
     }
     and every day: DayNumber {
-      day < now or clear_within(found, day - now) == blockers.would_soak(records, at, today, day)
+      day < now or clear_within(found, day - now) == rules.would_soak(records, at, today, day)
     }
 }
 
@@ -99,9 +99,9 @@ proof fn outage_holds(
   claim is_unsoaked(found, records, at, today)
 
   from = blockers.clear_on(held_by, today)
-  prove blockers.is_first_permitted(from, records, at, today)
+  prove rules.is_first_permitted(from, records, at, today)
   prove every other: Date? {
-    if blockers.is_first_permitted(other, records, at, today) { other == from }
+    if rules.is_first_permitted(other, records, at, today) { other == from }
   } by {
     prove if from is some(date) {
       is_by(from, date.day_number()) and is_by(other, date.day_number())
