@@ -24,21 +24,31 @@ spec fn stand_against(found: [Blocker], team: Team) -> Bool {
 // reason, and its days left are exact.
 pub spec fn Blocker.blocks(self, records: Records, at: Int, today: Date) -> Bool {
   records.plan.stages.get(at) is some(stage)
-    and (@holds(records, stage, today)
+    and (@is_for_team_or_log(records, stage, today)
       or any earlier in 0..at { @is_for_outage(records, earlier, today) })
 }
 
 // The same, for a team's blocker or a gap. This names the kinds of stage itself, so that it also
 // checks their table and `Stage.log_days`.
-pub spec fn Blocker.holds(self, records: Records, stage: Stage, today: Date) -> Bool {
+internal spec fn Blocker.is_for_team_or_log(
+  self,
+  records: Records,
+  stage: Stage,
+  today: Date,
+) -> Bool {
   match @team {
-    some(team) => records.names(team) and @is_against(team, records, stage, today)
+    some(team) => records.names(team) and @is_for_team(team, records, stage, today)
     none if stage.quiet_days > 0 => @is_for_gap(records.usage, stage.quiet_days, today)
     none => stage.kind == :trial_outage and @is_for_gap(records.usage, 1, today)
   }
 }
 
-spec fn Blocker.is_against(self, team: Team, records: Records, stage: Stage, today: Date) -> Bool {
+// The package exports that rule under this name, which a caller's claims may use.
+pub spec fn Blocker.holds(self, records: Records, stage: Stage, today: Date) -> Bool {
+  @is_for_team_or_log(records, stage, today)
+}
+
+spec fn Blocker.is_for_team(self, team: Team, records: Records, stage: Stage, today: Date) -> Bool {
   (stage.kind != :announcement
       and not records.is_former(team)
       and @is_for_notice(records.events, stage.notice_days, team, today))
@@ -70,7 +80,7 @@ pub spec fn Blocker.is_for_outage(self, records: Records, at: Int, today: Date) 
           + if would_count_today(records, at, today) {
             now
           } else {
-            from?.day_number() else after_calendar
+            from?.day_number() else undated_soak_start
           },
         today,
       )

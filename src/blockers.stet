@@ -7,8 +7,8 @@ import ./outages { History, counted_by, would_count_today }
 import ./plan { Name, Stage, Team }
 import ./records { Records }
 import ./rules {
-  allows, allows_if_settled, had_notice, has_no_extension, has_no_gap, has_no_objection,
-  is_first_permitted, is_owed, is_quiet_from, settled_team_allows, team_allows,
+  had_notice, has_no_extension, has_no_gap, has_no_objection, is_first_permitted, is_owed,
+  is_quiet_from, team_allows, team_would_allow, teams_and_log_allow, teams_and_log_would_allow,
 }
 import ./usage { UsageLog }
 
@@ -43,21 +43,23 @@ pub data Blocker {
 // then each team's blockers.
 pub fn of_stage(records: Records, stage: Stage, unsoaked: [Blocker], today: Date) -> List<Blocker> {
   claim result.is_empty()
-    == (unsoaked.is_empty() and allows(records, stage, today, today.day_number()))
+    == (unsoaked.is_empty() and teams_and_log_allow(records, stage, today, today.day_number()))
   claim every wait: Size {
     lapse_within(result, wait)
-      == (lapse_within(unsoaked, wait) and allows(records, stage, today, today.day_number() + wait))
+      == (lapse_within(unsoaked, wait)
+        and teams_and_log_allow(records, stage, today, today.day_number() + wait))
   }
 
   claim every blocker: Blocker {
-    result.has(blocker) == (unsoaked.has(blocker) or blocker.holds(records, stage, today))
+    result.has(blocker)
+      == (unsoaked.has(blocker) or blocker.is_for_team_or_log(records, stage, today))
   }
 
   claim if records.events.ends_by(today.day_number()) {
     every wait: Size {
       clear_within(result, wait)
         == (clear_within(unsoaked, wait)
-          and allows_if_settled(records, stage, today, today.day_number() + wait))
+          and teams_and_log_would_allow(records, stage, today, today.day_number() + wait))
     }
   }
 
@@ -72,14 +74,14 @@ pub fn of_stage(records: Records, stage: Stage, unsoaked: [Blocker], today: Date
 
     invariant every blocker: Blocker {
       found.has(blocker)
-        == (blocker.holds(records, stage, today)
+        == (blocker.is_for_team_or_log(records, stage, today)
           and (blocker.team is some(done) and teams[..at].has(done)))
     }
 
     invariant if records.events.ends_by(today.day_number()) {
       every wait: Size {
         clear_within(found, wait) == every done in teams[..at] {
-          settled_team_allows(records, stage, done, today, today.day_number() + wait)
+          team_would_allow(records, stage, done, today, today.day_number() + wait)
         }
       }
     }
@@ -100,8 +102,9 @@ pub fn clear_on(found: [Blocker], today: Date) -> Date? {
   today.plus_days(found.map(blocker => blocker.days_left).max() else 0)
 }
 
-// The number of the day after 9999-12-31.
-const after_calendar = 2_932_897
+// An outage that can't be held before the year 10000 has no date, but its blocker still needs a
+// wait. Counting that from the day after 9999-12-31 leaves every later stage without a date too.
+const undated_soak_start = 2_932_897
 
 // How a stage holds the later ones back today, given its outages and what holds it back itself.
 pub fn for_outage(history: History, held_by: [Blocker], today: Date) -> List<Blocker> {
@@ -115,7 +118,7 @@ pub fn for_outage(history: History, held_by: [Blocker], today: Date) -> List<Blo
   // A call today delays the next outage, but doesn't spoil one that was held today.
   from = clear_on(held_by, today)
   start = if history.counts_once_settled { today } else { from }
-  days_left = (start?.day_number() else after_calendar) + soak_days - today.day_number()
+  days_left = (start?.day_number() else undated_soak_start) + soak_days - today.day_number()
   [Blocker { team: none, reason: :outage_owed(history.stage.name, from), days_left }]
 }
 
@@ -150,13 +153,13 @@ pub fn of_team(records: Records, stage: Stage, team: Team, today: Date) -> List<
 
   claim every blocker: Blocker {
     result.has(blocker)
-      == (blocker.team == team and blocker.is_against(team, records, stage, today))
+      == (blocker.team == team and blocker.is_for_team(team, records, stage, today))
   }
 
   claim if records.events.ends_by(today.day_number()) {
     every wait: Size {
       clear_within(result, wait)
-        == settled_team_allows(records, stage, team, today, today.day_number() + wait)
+        == team_would_allow(records, stage, team, today, today.day_number() + wait)
     }
   }
 

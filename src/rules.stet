@@ -13,12 +13,12 @@ import ./usage { UsageLog }
 // again, every day from today on gets logged, and no more outages are held.
 pub spec fn permits(records: Records, at: Int, today: Date, day: Int) -> Bool {
   records.plan.stages.get(at) is some(stage)
-    and allows(records, stage, today, day)
+    and teams_and_log_allow(records, stage, today, day)
     and soaked_before(records, at, today, day)
 }
 
 // The part of `permits` that doesn't depend on the earlier stages.
-pub spec fn allows(records: Records, stage: Stage, today: Date, day: Int) -> Bool {
+pub spec fn teams_and_log_allow(records: Records, stage: Stage, today: Date, day: Int) -> Bool {
   has_no_gap(records.usage, day - stage.log_days(), today) and every team: Team {
     not records.names(team) or team_allows(records, stage, team, day)
   }
@@ -59,19 +59,24 @@ pub spec fn has_no_gap(usage: UsageLog, first: Int, today: Date) -> Bool {
 // Like `permits`, if all is settled today and each owed outage is held when it's first permitted.
 pub spec fn would_permit(records: Records, at: Int, today: Date, day: Int) -> Bool {
   records.plan.stages.get(at) is some(stage)
-    and allows_if_settled(records, stage, today, day)
+    and teams_and_log_would_allow(records, stage, today, day)
     and every earlier in 0..at { would_soak(records, earlier, today, day) }
 }
 
 // Settling means that today every team is told and given a replacement, and every objection is
 // resolved. A former user isn't told, so it stays one.
-pub spec fn allows_if_settled(records: Records, stage: Stage, today: Date, day: Int) -> Bool {
+pub spec fn teams_and_log_would_allow(
+  records: Records,
+  stage: Stage,
+  today: Date,
+  day: Int,
+) -> Bool {
   has_no_gap(records.usage, day - stage.log_days(), today) and every team: Team {
-    not records.names(team) or settled_team_allows(records, stage, team, today, day)
+    not records.names(team) or team_would_allow(records, stage, team, today, day)
   }
 }
 
-pub spec fn settled_team_allows(
+pub spec fn team_would_allow(
   records: Records,
   stage: Stage,
   team: Team,
@@ -98,7 +103,7 @@ pub spec fn would_soak(records: Records, at: Int, today: Date, day: Int) -> Bool
   counted_by(records, at, today, start)
     or (start >= today.day_number() and would_count_today(records, at, today))
     or (start >= today.day_number()
-      and allows_if_settled(records, stage, today, start)
+      and teams_and_log_would_allow(records, stage, today, start)
       and every earlier in 0..at { would_soak(records, earlier, today, start) })
 }
 
