@@ -2,7 +2,8 @@
 part blocker_specs
 
 import time { Date, DayNumber }
-import ./events { Events, is_by }
+import ./dates { is_by }
+import ./events { Events }
 import ./outages { History, counted_by, would_count_today }
 import ./plan { Name, Stage, Team }
 import ./records { Records }

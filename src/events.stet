@@ -2,6 +2,7 @@
 // outages. None of them has to be in order.
 import json { Json }
 import time { Date }
+import ./dates { is_by, unless_after }
 import ./plan { Name, Stage, Team }
 
 pub data Notice { team: Team, sent: Date }
@@ -95,10 +96,6 @@ pub fn Events.clock_start(self, team: Str) -> Date? {
   max(try @told_on(team), try @replacement_on(team))
 }
 
-pub spec fn is_by(date: Date?, day: Int) -> Bool {
-  date is some(known) and known.day_number() <= day
-}
-
 fn earliest(dates: [Date]) -> Date? { dates.min() }
 
 // Whether every event had happened by the day with this number. An extension may still run past it.
@@ -171,8 +168,4 @@ pub fn Events.as_of(self, date: Date) -> Events {
     extensions: @extensions.filter(extension => extension.granted <= date),
     outages: @outages.filter(outage => outage.held <= date),
   }
-}
-
-pub fn unless_after(end: Date?, date: Date) -> Date? {
-  if (try end) <= date { end } else { none }
 }

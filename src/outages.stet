@@ -2,7 +2,8 @@
 part proofs/outages
 
 import time { Date, DayNumber }
-import ./events { Events, Outage, is_by }
+import ./dates { is_by }
+import ./events { Events, Outage }
 import ./plan { Name, Stage, Team }
 import ./records { Records }
 import ./usage { UsageLog }

@@ -1,6 +1,7 @@
 // All that's on record about one feature.
 import time { Date, DayNumber }
-import ./events { Events, is_by, unless_after }
+import ./dates { is_by, unless_after }
+import ./events { Events }
 import ./plan { Name, Plan, Team }
 import ./usage { UsageLog }
 

@@ -3,7 +3,8 @@
 part proofs/rules
 
 import time { Date, DayNumber }
-import ./events { Events, is_by }
+import ./dates { is_by }
+import ./events { Events }
 import ./outages { counted_by, soaked_before, would_count_today }
 import ./plan { Stage, Team }
 import ./records { Records }

@@ -3,7 +3,7 @@ part proofs/standing
 
 import time { Date, DayNumber }
 import ./blockers { Blocker, clear_within, lapse_within }
-import ./events { is_by }
+import ./dates { is_by }
 import ./outages { History, OutageStanding }
 import ./plan { Name, Stage, Team }
 import ./records { FormerUser, Records, Source, UnknownStage, is_in_name_order }
