@@ -48,7 +48,7 @@ pub type Return = usage.Return
 pub type OutageStanding = outages.OutageStanding
 pub type Flaw = outages.Flaw
 pub type Gap = usage.Gap
-pub type FutureEntry = standing.FutureEntry
+pub type FutureEntry = records.FutureEntry
 pub type Entry = records.Entry
 pub type Source = records.Source
 pub type UnknownStage = records.UnknownStage

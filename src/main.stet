@@ -8,7 +8,7 @@ import system
 import time
 import ./events
 import ./plan
-import ./records { Records, Source, UnknownStage }
+import ./records { Entry, FutureEntry, Records, UnknownStage }
 import ./report
 import ./standing
 import ./usage { UsageLog }
@@ -55,8 +55,8 @@ fn read_usage(file: cli.File) -> UsageLog {
   reader.finish()
 }
 
-fn describe_entry(options: Options, date: time.Date, source: Source) -> Text {
-  entry = match source {
+fn describe_entry(options: Options, entry: Entry) -> Text {
+  place = match entry.source {
     :former_before => "{options.plan}: former_before"
     :usage => "{options.usage}: a row"
     :notice(team) => "{options.events}: the entry for {team} in notices"
@@ -66,29 +66,41 @@ fn describe_entry(options: Options, date: time.Date, source: Source) -> Text {
     :outage(stage) => "{options.events}: the entry for {stage} in outages"
   }
 
-  "{entry} is dated {date}"
+  "{place} is dated {entry.date}"
 }
 
-fn run(options: Options) -> Text {
-  today = options.today else time.date(Clock.now())
-  var known = read_records(options), footer = ""
-  if options.rewind {
-    known.check_outages()  // Like any other mistake in a file, this isn't excused by its date.
-    if known.latest_entry() is some(latest) and latest.date > today {
-      left_out = printf.replace_control_chars(describe_entry(options, latest.date, latest.source))
-      footer = "\nRewound: {left_out}, the latest date that was left out\n"
-    }
-
-    known = known.as_of(today)
-  }
-
-  found = standing.assess(known, today) catch standing.FutureEntry(latest) {
-    entry = describe_entry(options, latest.date, latest.source)
+// The report on today, which refuses any later entry.
+fn current_report(options: Options, known: Records, today: time.Date) -> Text {
+  found = standing.assess(known, today) catch FutureEntry(latest) {
+    entry = describe_entry(options, latest)
     advice = "correct it, or pass --rewind to leave out later entries"
     fail BadInput { message: "{entry}, which is after {today}: {advice}" }
   }
 
-  report.text(found) + footer
+  report.text(found)
+}
+
+// The report without any later entries, and then a line that names the latest of those.
+fn rewound_report(options: Options, take known: Records, today: time.Date) -> Text {
+  known.check_outages()  // Like any other mistake in a file, this isn't excused by its date.
+  footer = known.future_entry(today).map(latest => rewound_line(options, latest)) else ""
+  known = known.as_of(today)
+  current_report(options, known, today) + footer
+}
+
+fn rewound_line(options: Options, latest: Entry) -> Text {
+  left_out = printf.replace_control_chars(describe_entry(options, latest))
+  "\nRewound: {left_out}, the latest date that was left out\n"
+}
+
+fn run(options: Options) -> Text {
+  today = options.today else time.date(Clock.now())
+  known = read_records(options)
+  if options.rewind {
+    rewound_report(options, known, today)
+  } else {
+    current_report(options, known, today)
+  }
 }
 
 fn main() -> u8 {

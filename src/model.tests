@@ -6,7 +6,7 @@ import ./events { Events, Extension, Notice, Objection, Outage, Replacement }
 import ./helpers { day }
 import ./outages { Flaw, OutageStanding }
 import ./plan { Kind, Plan, QuietSpell, Stage, Team }
-import ./records { FormerUser, Records }
+import ./records { FormerUser, FutureEntry, Records }
 import ./standing { Forecast, Standing, TeamStanding, assess }
 import ./usage { Gap, Return, UsageLog }
 
@@ -475,7 +475,7 @@ fn checked_standing(world: World) -> Standing {
   found = assess(whole.as_of(today), today)
   if days_where(last_cutoff, on => world.has_entry(on)).last() is some(latest)
       and latest > world.today {
-    expect assess(whole, today) fails standing.FutureEntry { date: day(latest), .. }
+    expect assess(whole, today) fails FutureEntry { date: day(latest), .. }
   } else {
     expect assess(whole, today) == found
   }

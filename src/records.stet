@@ -116,7 +116,14 @@ pub type Source =
   | extension(Team)
   | outage(stage: Text)
 
-pub data Entry { date: Date, source: Source }
+// An entry, or the plan's `former_before`, is after today. That's refused, since a mistyped date
+// could hide a call or an extension, or cost a team its notice. To look at a past day, use
+// `Records.as_of`.
+pub data FutureEntry { date: Date, source: Source }
+
+// The same type, for an entry of any date. This name is the alias, since a caller that doesn't
+// catch the refusal logs the declared one.
+pub type Entry = FutureEntry
 
 pub spec fn Records.has_entry(self, date: Date, source: Source) -> Bool {
   match source {
@@ -160,6 +167,19 @@ pub fn Records.latest_entry(self) -> Entry? {
   if @plan.former_before is some(date) { entries.push(Entry { date, source: :former_before }) }
 
   entries.max_by(entry => entry.date)
+}
+
+// The latest entry, if it's after today. It's the one that a refusal or a rewound report names.
+internal fn Records.future_entry(self, today: Date) -> FutureEntry? {
+  claim (result is none) == @ends_by(today.day_number())
+  claim if result is some(entry) {
+    @has_entry(entry.date, entry.source)
+      and @ends_by(entry.date.day_number())
+      and not @ends_by(entry.date.day_number() - 1)
+  }
+
+  latest = try @latest_entry()
+  if latest.date > today { latest } else { none }
 }
 
 // Whether all that's on record had happened, and any `former_before` had come, by the day with this

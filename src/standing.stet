@@ -6,7 +6,7 @@ import ./blockers { Blocker, clear_within, lapse_within }
 import ./dates { is_by }
 import ./outages { History, OutageStanding }
 import ./plan { Name, Stage, Team }
-import ./records { FormerUser, Records, Source, UnknownStage, is_in_name_order }
+import ./records { FormerUser, FutureEntry, Records, UnknownStage, is_in_name_order }
 import ./rules { is_owed, permits, would_permit }
 import ./usage { Gap, Return }
 
@@ -50,11 +50,6 @@ pub data TeamStanding {
   quiet_days: Size,
   returns: List<Return>,
 }
-
-// An entry, or the plan's `former_before`, is after today. That's refused, since a mistyped date
-// could hide a call or an extension, or cost a team its notice. To look at a past day, use
-// `Records.as_of`.
-pub data FutureEntry { date: Date, source: Source }
 
 pub fn assess(records: Records, today: Date) -> Standing {
   spec now = today.day_number()
@@ -260,10 +255,7 @@ pub fn assess(records: Records, today: Date) -> Standing {
     }
   }
 
-  if records.latest_entry() is some(latest) and latest.date > today {
-    fail FutureEntry { date: latest.date, source: latest.source }
-  }
-
+  if records.future_entry(today) is some(entry) { fail entry }
   records.check_outages()
 
   histories = outages.judge(records, today)
