@@ -150,124 +150,50 @@ fn History.holds_back(self, date: Date) -> Bool {
 }
 
 // A team's clock as it now stands, which is slow to work out again for each outage.
-data Clock { team: Team, start: Date?, is_former: Bool }
+data Clock { team: Team, start: Date? }
 
-// Whether these are the clocks of all the teams.
-spec fn are_clocks_of(clocks: [Clock], records: Records) -> Bool {
-  every clock in clocks { records.names(clock.team) }
-    and every clock in clocks { clock.is_former == records.is_former(clock.team) }
-    and every team: Team {
-      not records.names(team) or any clock in clocks { clock.team == team }
-    }
-    and every clock in clocks {
-      every day: Int {
-        is_by(clock.start, day)
-          == (records.events.was_told_by(clock.team, day)
-            and records.events.had_replacement_by(clock.team, day))
-      }
-    }
+fn Clock.had_run(self, days: Size, by: Date) -> Bool {
+  @start is some(start) and time.days_between(start, by) >= days
 }
 
-fn clocks_of(records: Records) -> List<Clock> {
+// A former user needs no notice, so it has no clock.
+fn clocks_of(records: Records, teams: [Team]) -> List<Clock> {
+  proved require are_teams_of(teams, records)
+
   claim are_clocks_of(result, records)
 
-  records.teams().map(team => Clock {
-    team,
-    start: records.events.clock_start(team),
-    is_former: records.former_user(team) is not none,
-  })
+  teams
+    .filter(team => records.former_user(team) is none)
+    .map(team => Clock { team, start: records.events.clock_start(team) })
+}
+
+// All that one stage's outages are judged by.
+data StageJudge {
+  records: read Records,
+  today: Date,
+  teams: [Team],  // In order of name, with the former users.
+  clocks: [Clock],
+  stage: read Stage,
+  at: Size,            // The stage's position in the plan.
+  earlier: [History],  // One for each stage before it.
 }
 
 // The history of each stage in the plan.
 pub fn judge(records: Records, today: Date) -> List<History> {
   claim result.size == records.plan.stages.size and are_true_of(result, records, today)
 
-  clocks = clocks_of(records)
+  teams = records.teams()
+  clocks = clocks_of(records, teams)
   var histories = List<History>()
   for at, stage in records.plan.stages {
     // A stage is judged by the earlier stages alone, which are finished by now.
     invariant histories.size == at and are_true_of(histories, records, today)
 
-    histories.push(history_of(records, clocks, histories, stage, today))
+    history = StageJudge { records, today, teams, clocks, stage, at, earlier: histories }.history()
+    histories.push(history)
   }
 
   histories
-}
-
-fn history_of(
-  records: Records,
-  clocks: [Clock],
-  earlier: [History],
-  stage: Stage,
-  today: Date,
-) -> History {
-  proved require are_clocks_of(clocks, records), are_true_of(earlier, records, today)
-  proved require records.plan.stages.get(earlier.size) == stage
-
-  claim result.is_true_of(records, earlier.size, today)
-
-  days = days_held(records.events, stage)
-  outages = days.map(held => judge_one(records, clocks, earlier, stage, held, today))
-  prove every one in outages { one.is_true_of(records, earlier.size, today) }
-  prove lists_all(outages, records.events, stage)
-
-  first_counted = first_that_counts(outages)
-  prove every day: Int {
-    is_by(first_counted, day) == counted_by(records, earlier.size, today, day)
-  } by {
-    counted_as_listed(outages, records, earlier.size, today, day)
-  }
-
-  counts_once_settled = days.has(today)
-    and (stage.notice_days == 0 or clocks.all(clock => clock.allows(stage.notice_days, today)))
-    and log_flaw(records, clocks, stage, today, today) is none
-    and soak_flaw(earlier, today) is none
-  proof soaks_as_judged(earlier, records, today, today)
-  prove counts_once_settled == would_count_today(records, earlier.size, today)
-  History { stage, outages, first_counted, counts_once_settled }
-}
-
-fn first_that_counts(outages: [OutageStanding]) -> Date? {
-  claim every day: Int {
-    is_by(result, day) == any one in outages { one.flaw is none and one.held.day_number() <= day }
-  }
-
-  outages.filter(one => one.flaw is none).map(one => one.held).min()
-}
-
-fn judge_one(
-  records: Records,
-  clocks: [Clock],
-  earlier: [History],
-  stage: Stage,
-  held: Date,
-  today: Date,
-) -> OutageStanding {
-  proved require are_clocks_of(clocks, records), are_true_of(earlier, records, today)
-  proved require records.plan.stages.get(earlier.size) == stage
-  proved require any one in records.events.outages { is_entry_for(one, stage) and one.held == held }
-
-  claim result.held == held and result.stage == stage
-  claim result.is_true_of(records, earlier.size, today)
-
-  OutageStanding {
-    held,
-    stage,
-    flaw: team_flaw(records, clocks, stage, held)
-      else log_flaw(records, clocks, stage, held, today)
-      else soak_flaw(earlier, held),
-    callers: callers_on(records, clocks, held),
-  }
-}
-
-fn callers_on(records: Records, clocks: [Clock], held: Date) -> List<Team> {
-  proved require are_clocks_of(clocks, records)
-
-  claim every team: Team {
-    result.has(team) == records.usage.called(team, held.day_number())
-  }
-
-  clocks.map(clock => clock.team).filter(team => records.usage.has_call(team, held))
 }
 
 // All the outages, by date and then in the plan's order.
@@ -279,6 +205,40 @@ pub fn by_date(histories: [History]) -> List<OutageStanding> {
   histories.flat_map(history => history.outages).sorted_by(outage => outage.held)
 }
 
+fn StageJudge.history(self) -> History {
+  proved require @matches_records()
+
+  claim result.is_true_of(@records, @at, @today)
+
+  days = days_held(@records.events, @stage)
+  outages = days.map(held => @outage_on(held))
+  prove every one in outages { one.is_true_of(@records, @at, @today) }
+  prove lists_all(outages, @records.events, @stage)
+
+  first_counted = first_that_counts(outages)
+  prove every day: Int {
+    is_by(first_counted, day) == counted_by(@records, @at, @today, day)
+  } by {
+    counted_as_listed(outages, @records, @at, @today, day)
+  }
+
+  counts_once_settled = days.has(@today) and @would_count_once_settled()
+  proof soaks_as_judged(@earlier, @records, @today, date: @today)
+  prove counts_once_settled == would_count_today(@records, @at, @today)
+  History { stage: @stage, outages, first_counted, counts_once_settled }
+}
+
+// Whether an outage that's held today would count, if all that needs action were settled today.
+// That resolves every objection, so none is looked at. It also starts every clock that hasn't
+// started, but those have then run for no days, which is enough only if the stage asks for none.
+fn StageJudge.would_count_once_settled(self) -> Bool {
+  proved require @matches_records(), @stage.kind == :trial_outage
+
+  (@stage.notice_days == 0 or @notice_flaw(held: @today) is none)
+    and @log_flaw(held: @today) is none
+    and soak_flaw(@earlier, held: @today) is none
+}
+
 // Identical entries are one outage.
 fn days_held(events: Events, stage: Stage) -> List<Date> {
   claim every held: Date {
@@ -288,55 +248,76 @@ fn days_held(events: Events, stage: Stage) -> List<Date> {
   Set.of(events.outages.filter(one => one.is_of(stage)).map(one => one.held)).keys()
 }
 
-fn team_flaw(records: Records, clocks: [Clock], stage: Stage, held: Date) -> Flaw? {
-  proved require are_clocks_of(clocks, records)
-
-  claim (result is none)
-    == (all_had_notice(records, stage, held.day_number())
-      and none_had_objected(records.events, held.day_number()))
-
-  if clocks.first_where(clock => not clock.allows(stage.notice_days, held)) is some(clock) {
-    return :no_notice(clock.team)
+fn first_that_counts(outages: [OutageStanding]) -> Date? {
+  claim every day: Int {
+    is_by(result, day) == any one in outages { one.flaw is none and one.held.day_number() <= day }
   }
 
-  :objection(try first_objector(records.events, held))
+  outages.filter(one => one.flaw is none).map(one => one.held).min()
 }
 
-fn log_flaw(records: Records, clocks: [Clock], stage: Stage, held: Date, today: Date) -> Flaw? {
-  proved require are_clocks_of(clocks, records), stage.kind == :trial_outage
+fn StageJudge.outage_on(self, held: Date) -> OutageStanding {
+  proved require @matches_records()
+  proved require any one in @records.events.outages {
+    is_entry_for(one, @stage) and one.held == held
+  }
 
-  claim (result is none)
-    == (is_covered(records.usage, stage, today, held.day_number())
-      and all_were_quiet(records.usage, stage, held.day_number()))
+  claim result.held == held and result.stage == @stage
+  claim result.is_true_of(@records, @at, @today)
 
-  if missing_day(records.usage, stage, held, today) is some(flaw) { return flaw }
-  caller = try clocks.first_where(clock => {
-    records.usage.has_call_in_days_before(clock.team, stage.quiet_days, held)
-  })
-
-  :not_quiet(caller.team)
+  OutageStanding {
+    held,
+    stage: @stage,
+    flaw: @notice_flaw(held)
+      else objection_flaw(@records.events, held)
+      else @log_flaw(held)
+      else soak_flaw(@earlier, held),
+    callers: @callers_on(held),
+  }
 }
 
-fn soak_flaw(earlier: [History], held: Date) -> Flaw? {
-  claim (result is none) == every history in earlier { not history.holds_back(held) }
+fn StageJudge.callers_on(self, held: Date) -> List<Team> {
+  proved require @matches_records()
 
-  unsoaked = try earlier.first_where(history => history.holds_back(held))
-  :not_soaked(unsoaked.stage.name)
+  claim every team: Team {
+    result.has(team) == @records.usage.called(team, held.day_number())
+  }
+
+  @teams.filter(team => @records.usage.has_call(team, held))
 }
 
-// Whether the team had had this many days of notice by then, or needs none.
-fn Clock.allows(self, days: Size, by: Date) -> Bool {
-  @is_former or (@start is some(start) and time.days_between(start, by) >= days)
+fn StageJudge.notice_flaw(self, held: Date) -> Flaw? {
+  proved require @matches_records()
+
+  claim (result is none) == all_had_notice(@records, @stage, held.day_number())
+
+  unserved = try @clocks.first_where(clock => not clock.had_run(@stage.notice_days, held))
+  :no_notice(unserved.team)
 }
 
 // An objection that's raised on the day itself may have been caused by the outage.
-fn first_objector(events: Events, held: Date) -> Team? {
+fn objection_flaw(events: Events, held: Date) -> Flaw? {
   claim (result is none) == none_had_objected(events, held.day_number())
 
-  events.objections
+  objectors = events.objections
     .filter(one => one.raised < held and (one.resolved is not some(end) or end > held))
     .map(one => one.team)
-    .min()
+  :objection(try objectors.min())
+}
+
+fn StageJudge.log_flaw(self, held: Date) -> Flaw? {
+  proved require @matches_records(), @stage.kind == :trial_outage
+
+  claim (result is none)
+    == (is_covered(@records.usage, @stage, @today, held.day_number())
+      and all_were_quiet(@records.usage, @stage, held.day_number()))
+
+  if missing_day(@records.usage, @stage, held, @today) is some(flaw) { return flaw }
+  caller = try @teams.first_where(team => {
+    @records.usage.has_call_in_days_before(team, @stage.quiet_days, held)
+  })
+
+  :not_quiet(caller)
 }
 
 // The latest day that an outage needs and the log lacks. Today isn't over, so it's never missing.
@@ -348,4 +329,11 @@ fn missing_day(usage: UsageLog, stage: Stage, held: Date, today: Date) -> Flaw? 
   if held != today and not usage.logged.has(held.day_number()) { return :missing_day(held) }
   logged_days = usage.logged_run(held)
   if logged_days < stage.log_days() { :missing_day(held.plus_days(-logged_days - 1)) } else { none }
+}
+
+fn soak_flaw(earlier: [History], held: Date) -> Flaw? {
+  claim (result is none) == every history in earlier { not history.holds_back(held) }
+
+  unsoaked = try earlier.first_where(history => history.holds_back(held))
+  :not_soaked(unsoaked.stage.name)
 }

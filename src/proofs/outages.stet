@@ -1,5 +1,36 @@
-// How the histories that `judge` builds bear out the rules on soaking.
+// What `judge` knows as it goes, and how its histories bear out the rules on soaking.
 part of outages
+
+spec fn are_teams_of(teams: [Team], records: Records) -> Bool {
+  every team: Team { teams.has(team) == records.names(team) }
+}
+
+// Whether these are the clocks of all the teams but the former users.
+spec fn are_clocks_of(clocks: [Clock], records: Records) -> Bool {
+  every clock in clocks {
+    records.names(clock.team) and not records.is_former(clock.team)
+  }
+    and every team: Team {
+      not records.names(team)
+        or records.is_former(team)
+        or any clock in clocks { clock.team == team }
+    }
+    and every clock in clocks {
+      every day: Int {
+        is_by(clock.start, day)
+          == (records.events.was_told_by(clock.team, day)
+            and records.events.had_replacement_by(clock.team, day))
+      }
+    }
+}
+
+spec fn StageJudge.matches_records(self) -> Bool {
+  are_teams_of(@teams, @records)
+    and are_clocks_of(@clocks, @records)
+    and @records.plan.stages.get(@at) == @stage
+    and @earlier.size == @at
+    and are_true_of(@earlier, @records, @today)
+}
 
 proof fn soaks_as_judged(earlier: [History], records: Records, today: Date, date: Date) {
   require are_true_of(earlier, records, today)
