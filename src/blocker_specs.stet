@@ -28,8 +28,8 @@ pub spec fn Blocker.blocks(self, records: Records, at: Int, today: Date) -> Bool
       or any earlier in 0..at { @is_for_outage(records, earlier, today) })
 }
 
-// The same, for a team's blocker or a gap. This names the kinds of stage itself, so that it also
-// checks their table and `Stage.log_days`.
+// The same, for a team's blocker or a missing day. This names the kinds of stage itself, so that it
+// also checks their table and `Stage.log_days`.
 internal spec fn Blocker.is_for_team_or_log(
   self,
   records: Records,
@@ -38,8 +38,8 @@ internal spec fn Blocker.is_for_team_or_log(
 ) -> Bool {
   match @team {
     some(team) => records.names(team) and @is_for_team(team, records, stage, today)
-    none if stage.quiet_days > 0 => @is_for_gap(records.usage, stage.quiet_days, today)
-    none => stage.kind == :trial_outage and @is_for_gap(records.usage, 1, today)
+    none if stage.quiet_days > 0 => @is_for_missing_day(records.usage, stage.quiet_days, today)
+    none => stage.kind == :trial_outage and @is_for_missing_day(records.usage, 1, today)
   }
 }
 
@@ -88,7 +88,7 @@ pub spec fn Blocker.is_for_outage(self, records: Records, at: Int, today: Date) 
   }
 }
 
-spec fn Blocker.is_for_gap(self, usage: UsageLog, needed_days: Size, today: Date) -> Bool {
+spec fn Blocker.is_for_missing_day(self, usage: UsageLog, needed_days: Size, today: Date) -> Bool {
   :log_gap(logged_days) = @reason else return false
   first = today.day_number() - logged_days
   has_no_gap(usage, first, today)

@@ -20,7 +20,7 @@ pub type Reason =
   | recent_call(last: Date)
   | objection(raised: Date, reason: Text)
   | extension(through: Date)
-  | log_gap(logged_days: Size)  // The day before this many days is missing.
+  | log_gap(logged_days: Size)  // One missing day: the one before this many logged days.
   | soaking(stage: Name, held: Date)
   | outage_owed(stage: Name, from: Date?)  // With no date, it can't be held before the year 10000.
 
@@ -35,12 +35,12 @@ pub fn Reason.needs_action(self) -> Bool {
 pub type Wait = Int where it >= 0
 
 pub data Blocker {
-  team: Team?,  // None for a gap in the log or a required outage, which is no team's doing.
+  team: Team?,  // None for a missing day or a required outage, which is no team's doing.
   reason: Reason,
   days_left: Wait,  // Until it clears, if any action that it needs is taken today.
 }
 
-// All that holds a stage back today: a gap in the log, the earlier outages that haven't soaked, and
+// All that holds a stage back today: a missing day, the earlier outages that haven't soaked, and
 // then each team's blockers.
 pub fn of_stage(records: Records, stage: Stage, unsoaked: [Blocker], today: Date) -> List<Blocker> {
   claim result.is_empty()
@@ -90,7 +90,7 @@ pub fn of_stage(records: Records, stage: Stage, unsoaked: [Blocker], today: Date
     found += of_team(records, stage, team, today)
   }
 
-  for_gaps(records.usage, stage.log_days(), today) + unsoaked + found
+  for_missing_day(records.usage, stage.log_days(), today) + unsoaked + found
 }
 
 // The first day on which these are all clear, if every action that they need is taken today.
@@ -124,14 +124,15 @@ pub fn for_outage(history: History, held_by: [Blocker], today: Date) -> List<Blo
 }
 
 // This holds even if there are no teams, since an empty log doesn't show that nobody calls.
-fn for_gaps(usage: UsageLog, needed_days: Size, today: Date) -> List<Blocker> {
+fn for_missing_day(usage: UsageLog, needed_days: Size, today: Date) -> List<Blocker> {
   claim result.is_empty() == has_no_gap(usage, today.day_number() - needed_days, today)
   claim every wait: Size {
     lapse_within(result, wait) == has_no_gap(usage, today.day_number() + wait - needed_days, today)
   }
 
   claim every blocker: Blocker {
-    result.has(blocker) == (blocker.team is none and blocker.is_for_gap(usage, needed_days, today))
+    result.has(blocker)
+      == (blocker.team is none and blocker.is_for_missing_day(usage, needed_days, today))
   }
 
   logged_days = usage.logged_run(today)

@@ -6,7 +6,7 @@ import ./dates { is_by }
 import ./events { Events, Outage }
 import ./plan { Name, Stage, Team }
 import ./records { Records }
-import ./usage { UsageLog }
+import ./usage { UsageLog, missing_day_before }
 
 // Why an outage doesn't count. The first that applies is given.
 pub type Flaw =
@@ -312,7 +312,7 @@ fn StageJudge.log_flaw(self, held: Date) -> Flaw? {
     == (is_covered(@records.usage, @stage, @today, held.day_number())
       and all_were_quiet(@records.usage, @stage, held.day_number()))
 
-  if missing_day(@records.usage, @stage, held, @today) is some(flaw) { return flaw }
+  if missing_day_flaw(@records.usage, @stage, held, @today) is some(flaw) { return flaw }
   caller = try @teams.first_where(team => {
     @records.usage.has_call_in_days_before(team, @stage.quiet_days, held)
   })
@@ -321,14 +321,18 @@ fn StageJudge.log_flaw(self, held: Date) -> Flaw? {
 }
 
 // The latest day that an outage needs and the log lacks. Today isn't over, so it's never missing.
-fn missing_day(usage: UsageLog, stage: Stage, held: Date, today: Date) -> Flaw? {
+fn missing_day_flaw(usage: UsageLog, stage: Stage, held: Date, today: Date) -> Flaw? {
   claim if stage.kind == :trial_outage {
     (result is none) == is_covered(usage, stage, today, held.day_number())
   }
 
   if held != today and not usage.logged.has(held.day_number()) { return :missing_day(held) }
-  logged_days = usage.logged_run(held)
-  if logged_days < stage.log_days() { :missing_day(held.plus_days(-logged_days - 1)) } else { none }
+  logged_days = usage.logged_days_before(held)
+  if logged_days < stage.log_days() {
+    :missing_day(missing_day_before(held, logged_days))
+  } else {
+    none
+  }
 }
 
 fn soak_flaw(earlier: [History], held: Date) -> Flaw? {

@@ -6,7 +6,7 @@ import ./blockers { Blocker }
 import ./outages { Flaw, OutageStanding }
 import ./records { FormerUser }
 import ./standing { Forecast, StageStanding, Standing, TeamStanding }
-import ./usage { Gap }
+import ./usage { Gap, missing_day_before }
 
 pub fn text(standing: Standing) -> Text {
   var sections: List<Text> = [summary(standing)]
@@ -73,17 +73,24 @@ fn blocker_row(blocker: Blocker, today: Date) -> List<Text> {
     :recent_call(last) => "called on {last}"
     :objection(raised, reason) => "objected on {raised}: {reason}"
     :extension(through) => "has an extension through {through}"
-    :log_gap(logged_days) => describe_gap(today.plus_days(-logged_days - 1))
+    :log_gap(logged_days) => describe_missing_day(missing_day_before(today, logged_days))
     :soaking(stage, held) => "{stage} was held on {held}"
     :outage_owed(stage, some(from)) => "{stage} can be held from {from}"
     :outage_owed(stage, none) => "{stage} can't be held before the year 10000"
   }
 
-  source = if blocker.reason is :log_gap(_) { "(usage log)" } else { "(trial outage)" }
-  ["  {blocker.team else source}", wait, why]
+  ["  {blamed_on(blocker)}", wait, why]
 }
 
-fn describe_gap(missing: Date?) -> Text {
+fn blamed_on(blocker: Blocker) -> Str {
+  match blocker.team {
+    some(team) => team
+    none if blocker.reason is :log_gap(_) => "(usage log)"
+    none => "(trial outage)"
+  }
+}
+
+fn describe_missing_day(missing: Date?) -> Text {
   if missing is some(date) { "{date} is missing" } else { "can't go back before the year 0" }
 }
 
@@ -138,7 +145,7 @@ fn describe_flaw(flaw: Flaw) -> Text {
   match flaw {
     :no_notice(team) => "{team} hadn't had its notice"
     :objection(team) => "{team} had objected"
-    :missing_day(missing) => describe_gap(missing)
+    :missing_day(missing) => describe_missing_day(missing)
     :not_quiet(team) => "{team} wasn't quiet"
     :not_soaked(stage) => "{stage} hadn't soaked"
   }

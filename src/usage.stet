@@ -59,17 +59,27 @@ pub fn UsageLog.add_call(edit self, date: Date, team: Team) {
   @calls.get_or_insert(team, Set()).add(date.day_number())
 }
 
+// How many days in a row the log covers, counting back from the one before `end`.
+internal fn UsageLog.logged_days_before(self, end: Date) -> Size {
+  claim every day in end.day_number() - result..end.day_number() { @is_logged(day) }
+  claim not @is_logged(end.day_number() - result - 1)
+
+  var start = end.day_number()
+  while DayNumber.of(start - 1) is some(previous) and @logged.has(previous) { start = previous }
+
+  end.day_number() - start
+}
+
+// The missing day at which that count stopped, or none if it stopped at the calendar's start.
+pub fn missing_day_before(end: Date, logged_days: Size) -> Date? { end.plus_days(-logged_days - 1) }
+
 // How many days in a row the log covers, counting back from yesterday. Today isn't over, so it
 // never counts.
 pub fn UsageLog.logged_run(self, today: Date) -> Size {
   claim every day in today.day_number() - result..today.day_number() { @is_logged(day) }
   claim not @is_logged(today.day_number() - result - 1)
 
-  end = today.day_number()
-  var start = end
-  while DayNumber.of(start - 1) is some(previous) and @logged.has(previous) { start = previous }
-
-  end - start
+  @logged_days_before(today)
 }
 
 pub spec fn UsageLog.is_first_day(self, date: Date?) -> Bool {
