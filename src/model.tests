@@ -506,6 +506,12 @@ fn checked_standing(world: World) -> Standing {
   found
 }
 
+// The situations that the worlds from this many seeds show fewer than 50 times.
+fn rare_situations<T: Equal + Copy>(all: [T], seeds: Int, shown_by: fn(u64) -> List<T>) -> List<T> {
+  seen = List.filled_by(seeds, seed => u64(seed)).flat_map(seed => shown_by(seed))
+  all.filter(situation => seen.count(one => one == situation) < 50)
+}
+
 // What the comparison would say little about, if the worlds seldom had it.
 type Situation =
   | announced
@@ -555,16 +561,13 @@ fn World.shows(self, situation: Situation, found: Standing) -> Bool {
 }
 
 test "the standing matches the model, in every situation" {
-  var seen = List.filled(Situation.all.size, 0)
-  for seed in 0..4000 {
-    world = random_world(u64(seed))
+  rare = rare_situations(Situation.all, 4000, seed => {
+    world = random_world(seed)
     found = checked_standing(world)
-    for situation in Situation.all {
-      if world.shows(situation, found) { seen[Int(situation)] += 1 }
-    }
-  }
+    Situation.all.filter(situation => world.shows(situation, found))
+  })
 
-  expect Situation.all.filter(situation => seen[Int(situation)] < 50) == []
+  expect rare == []
 }
 
 type TrialSituation =
@@ -603,15 +606,12 @@ fn TrialSituation.is_in(self, found: Standing) -> Bool {
 }
 
 test "the standing matches the model when outages are held and required" {
-  var seen = List.filled(TrialSituation.all.size, 0)
-  for seed in 0..8000 {
-    found = checked_standing(random_trials(u64(seed)))
-    for situation in TrialSituation.all {
-      if situation.is_in(found) { seen[Int(situation)] += 1 }
-    }
-  }
+  rare = rare_situations(TrialSituation.all, 8000, seed => {
+    found = checked_standing(random_trials(seed))
+    TrialSituation.all.filter(situation => situation.is_in(found))
+  })
 
-  expect TrialSituation.all.filter(situation => seen[Int(situation)] < 50) == []
+  expect rare == []
 }
 
 type FormerSituation =
@@ -644,18 +644,15 @@ fn World.shows_former(self, situation: FormerSituation, who: Who, found: Standin
 }
 
 test "the standing matches the model when there are former users" {
-  var seen = List.filled(FormerSituation.all.size, 0)
-  for seed in 0..4000 {
-    world = random_leavers(u64(seed))
+  rare = rare_situations(FormerSituation.all, 4000, seed => {
+    world = random_leavers(seed)
     found = checked_standing(world)
-    for who in Who.all.filter(who => world.is_former(who)) {
-      for situation in FormerSituation.all {
-        if world.shows_former(situation, who, found) { seen[Int(situation)] += 1 }
-      }
-    }
-  }
+    Who.all.filter(who => world.is_former(who)).flat_map(who => {
+      FormerSituation.all.filter(situation => world.shows_former(situation, who, found))
+    })
+  })
 
-  expect FormerSituation.all.filter(situation => seen[Int(situation)] < 50) == []
+  expect rare == []
 }
 
 // `stet test --for` gives this one new worlds.
