@@ -1,9 +1,5 @@
 import ./events { Extension, Objection }
-import ./helpers { ads_records, day }
-
-const warnings = 1
-const brownout = 2
-const removal = 3
+import ./helpers { ads_records, announcement, brownout, day, removal, warnings }
 
 fn held_by_ads(records: Records, stage: Int, today: Int) -> List<(Reason, Int)> {
   of_team(records, records.plan.stages[stage], "ads", day(today))
@@ -17,7 +13,7 @@ test "notice is served on the day when the whole period has passed" {
 
 test "a team without a clock holds back all but the announcement" {
   records = Records { ..ads_records("x"), events: Events {} }
-  expect held_by_ads(records, 0, 100) == []
+  expect held_by_ads(records, announcement, 100) == []
   expect held_by_ads(records, warnings, 100) == [(:not_told, 2), (:no_replacement, 2)]
 }
 

@@ -1,7 +1,7 @@
 // What the tests of several modules share.
 import time { Date }
 import ./events { Events, Notice, Replacement }
-import ./plan { Plan, Stage, Team }
+import ./plan { Plan, Soak, Stage, Team }
 import ./records { Records }
 import ./usage { UsageLog }
 
@@ -34,6 +34,12 @@ pub fn small_plan() -> Plan {
   }
 }
 
+// The positions of that plan's stages.
+pub const announcement = 0
+pub const warnings = 1
+pub const brownout = 2
+pub const removal = 3
+
 // The records of one team, ads, whose clock starts on day 0.
 pub fn ads_records(days: Str) -> Records {
   Records {
@@ -46,7 +52,15 @@ pub fn ads_records(days: Str) -> Records {
   }
 }
 
-// The same, with a former user, legacy, which called on one day and hasn't been told.
+// The same, with a brownout that needs 2 quiet days, and is required if it has a soak.
+pub fn quiet_brownout_records(days: Str, soak_days: Soak? = none) -> Records {
+  var records = ads_records(days)
+  records.plan.stages[brownout].quiet_days = 2
+  records.plan.stages[brownout].soak_days = soak_days
+  records
+}
+
+// The records of ads, with a former user, legacy, which called on one day and hasn't been told.
 pub fn legacy_records(days: Str, last_call: Int) -> Records {
   var records = ads_records(days)
   records.usage.add_call(day(last_call), "legacy")

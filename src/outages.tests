@@ -1,12 +1,5 @@
 import ./events { Notice, Objection, Outage, Replacement }
-import ./helpers { ads_records, day, legacy_records }
-
-// The brownout needs 4 days of notice, and here 2 quiet days.
-fn quiet_records(days: Str) -> Records {
-  var records = ads_records(days)
-  records.plan.stages[2].quiet_days = 2
-  records
-}
+import ./helpers { ads_records, brownout, day, legacy_records, quiet_brownout_records }
 
 // Judges one brownout, as seen from day 9.
 fn judged(take records: Records, held: Int) -> OutageStanding {
@@ -48,22 +41,22 @@ test "an outage needs its day, the day before and its quiet days in the log, but
   expect judged(ads_records("x....??.."), 6).flaw == :missing_day(day(6))
   expect judged(ads_records("x....?..."), 6).flaw == :missing_day(day(5))
   expect judged(ads_records("x...?..??"), 6).flaw is none
-  expect judged(quiet_records("x...?...."), 6).flaw == :missing_day(day(4))
-  expect judged(quiet_records("x..?....."), 6).flaw is none
-  expect judged(quiet_records("x........"), 9).flaw is none
+  expect judged(quiet_brownout_records("x...?...."), 6).flaw == :missing_day(day(4))
+  expect judged(quiet_brownout_records("x..?....."), 6).flaw is none
+  expect judged(quiet_brownout_records("x........"), 9).flaw is none
   expect judged(ads_records("x.......?"), 9).flaw == :missing_day(day(8))
 }
 
 test "a call spoils an outage only on one of its quiet days" {
-  expect judged(quiet_records(each("x...x....", "x....x...")), 6).flaw == :not_quiet("ads")
+  expect judged(quiet_brownout_records(each("x...x....", "x....x...")), 6).flaw == :not_quiet("ads")
   expect judged(ads_records("x...xx..."), 6).flaw is none
 
-  hit = judged(quiet_records("x..x..xx."), 6)
+  hit = judged(quiet_brownout_records("x..x..xx."), 6)
   expect hit.flaw is none and hit.callers == ["ads"]
 }
 
 test "the first reason that applies is given" {
-  var records = quiet_records("x...?x...")
+  var records = quiet_brownout_records("x...?x...")
   expect judged(records, 6).flaw == :missing_day(day(4))
   records.events.objections.push(Objection { team: "ads", raised: day(1), reason: "" })
   expect judged(records, 6).flaw == :objection("ads")
@@ -73,9 +66,11 @@ test "the first reason that applies is given" {
 
 test "an outage counts only once each earlier required stage has soaked" {
   var records = ads_records("x...........")
-  records.plan.stages[2].soak_days = 2
-  records.plan.stages.insert(3, Stage { ..records.plan.stages[2], name: "blackout", soak_days: 3 })
-  records.plan.stages.insert(4, Stage { ..records.plan.stages[2], name: "last", soak_days: none })
+  records.plan.stages[brownout].soak_days = 2
+  blackout = Stage { ..records.plan.stages[brownout], name: "blackout", soak_days: 3 }
+  records.plan.stages.insert(brownout + 1, blackout)
+  last = Stage { ..records.plan.stages[brownout], name: "last", soak_days: none }
+  records.plan.stages.insert(brownout + 2, last)
 
   // The brownout on day 3 is too early to count, and the one on day 5 is a repeat.
   records.events.outages = [5, 3, 4].map(on => Outage { stage: "brownout", held: day(on) })
@@ -84,8 +79,8 @@ test "an outage counts only once each earlier required stage has soaked" {
   histories = judge(records, day(12))
   expect histories.map(history => history.first_counted)
     == [none, none, day(4), day(6), day(9), none]
-  expect histories[3].outages.map(one => one.flaw) == [:not_soaked("brownout"), none]
-  expect histories[4].outages.map(one => one.flaw)
+  expect histories[brownout + 1].outages.map(one => one.flaw) == [:not_soaked("brownout"), none]
+  expect histories[brownout + 2].outages.map(one => one.flaw)
     == [:not_soaked("brownout"), :not_soaked("blackout"), none]
 }
 
@@ -99,7 +94,7 @@ test "an outage counts without a former user's notice, until it calls again" {
 
 test "a former user's calls and objections bear on an outage as any team's do" {
   var records = legacy_records("x........", 5)
-  records.plan.stages[2].quiet_days = 2
+  records.plan.stages[brownout].quiet_days = 2
   hit = judged(records, 5)
   expect hit.flaw is none and hit.callers == ["legacy"]
   expect judged(records, 7).flaw == :not_quiet("legacy")

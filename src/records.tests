@@ -1,5 +1,5 @@
 import ./events { Extension, Notice, Objection, Outage, Replacement }
-import ./helpers { ads_records, day, legacy_records }
+import ./helpers { ads_records, day, legacy_records, warnings }
 
 test "every team that's named anywhere is listed once, in order" {
   var records = ads_records("x")
@@ -84,8 +84,8 @@ test "an outage has to name a trial outage stage" {
 test "an outage's stage can share its name, but not with another trial outage" {
   var records = ads_records("x")
   records.events.outages = [Outage { stage: "brownout", held: day(0) }]
-  records.plan.stages[1].name = "brownout"
+  records.plan.stages[warnings].name = "brownout"
   records.check_outages()
-  records.plan.stages[1].kind = :trial_outage
+  records.plan.stages[warnings].kind = :trial_outage
   expect records.check_outages() fails UnknownStage { name: "brownout" }
 }

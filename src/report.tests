@@ -1,5 +1,5 @@
 import ./events { Events, Extension, Notice, Objection, Outage }
-import ./helpers { ads_records, day, legacy_records, section }
+import ./helpers { ads_records, brownout, day, legacy_records, section }
 import ./model { random_standing }
 import ./plan { Stage }
 import ./records { Records }
@@ -90,15 +90,17 @@ test "both ends of the calendar are put into words" {
 
 test "an outage that's owed beyond the calendar has no date" {
   var records = ads_records("x")
-  records.plan.stages[2].soak_days = 3_000_000
-  records.plan.stages.insert(3, Stage { ..records.plan.stages[2], name: "blackout" })
+  records.plan.stages[brownout].soak_days = 3_000_000
+  blackout = Stage { ..records.plan.stages[brownout], name: "blackout" }
+  records.plan.stages.insert(brownout + 1, blackout)
   expect report_on(records, 1)
     .contains("needs action  blackout can't be held before the year 10000\n")
 }
 
 test "outages are listed once each, by date and then in the plan's order" {
   var records = ads_records("x....x?.x")
-  records.plan.stages.insert(3, Stage { ..records.plan.stages[2], name: "blackout", quiet_days: 1 })
+  blackout = Stage { ..records.plan.stages[brownout], name: "blackout", quiet_days: 1 }
+  records.plan.stages.insert(brownout + 1, blackout)
   records.events.notices.push(Notice { team: "maps", sent: day(0) })
   records.usage.add_call(day(5), "maps")
   records.events.objections = [

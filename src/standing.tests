@@ -1,6 +1,5 @@
 import ./events { Events, Extension, Notice, Objection, Outage }
-import ./helpers { ads_records, day, legacy_records }
-import ./plan { Soak }
+import ./helpers { ads_records, brownout, day, legacy_records, quiet_brownout_records, removal }
 
 fn stage_on(records: Records, today: Int) -> Text {
   assess(records.as_of(day(today)), day(today)).permitted.name
@@ -32,7 +31,8 @@ test "an extension holds the feature open, even for a team that has never called
 test "a gap in the log holds removal back, and no team is blamed" {
   standing = assess(ads_records("x......?.."), day(10))
   expect standing.permitted.name == "brownout"
-  expect standing.stages[3].blockers == [Blocker { team: none, reason: :log_gap(2), days_left: 1 }]
+  expect standing.stages[removal].blockers
+    == [Blocker { team: none, reason: :log_gap(2), days_left: 1 }]
   expect standing.holdouts == []
 }
 
@@ -85,16 +85,8 @@ test "an extension to the calendar's last day leaves no date" {
   expect removal_seen_from(records, 10) == :past_calendar
 }
 
-// The brownout is required, and needs 2 quiet days.
-fn required_records(days: Str, soak_days: Soak) -> Records {
-  var records = ads_records(days)
-  records.plan.stages[2].quiet_days = 2
-  records.plan.stages[2].soak_days = soak_days
-  records
-}
-
 test "a required outage holds removal back until it has been held and has soaked" {
-  var records = required_records("x............", 5)
+  var records = quiet_brownout_records("x............", soak_days: 5)
   expect stage_on(records, 13) == "brownout"
   expect removal_seen_from(records, 13) == :if_held(day(18))
   expect assess(records, day(13)).holdouts == []
@@ -105,13 +97,13 @@ test "a required outage holds removal back until it has been held and has soaked
 }
 
 test "the date allows for settling an objection to an outage that was held today" {
-  var records = required_records("x.........x", 20)
+  var records = quiet_brownout_records("x.........x", soak_days: 20)
   records.events.objections.push(Objection { team: "ads", raised: day(1), reason: "too slow" })
   expect removal_seen_from(records, 10) == :if_held(day(33))
 
   // Today's call puts a new outage off until day 13, but this one can still count.
   records.events.outages.push(Outage { stage: "brownout", held: day(10) })
-  expect assess(records, day(10)).stages[3].blockers[0]
+  expect assess(records, day(10)).stages[removal].blockers[0]
     == Blocker { team: none, reason: :outage_owed("brownout", day(13)), days_left: 20 }
   expect removal_seen_from(records, 10) == :if_held(day(30))
   records.events.objections[0].resolved = day(10)
@@ -119,9 +111,10 @@ test "the date allows for settling an objection to an outage that was held today
 }
 
 test "soaks that add up to more than an Int holds leave no date" {
-  var records = required_records("x.........", 1 << 56)
+  var records = quiet_brownout_records("x.........", soak_days: 1 << 56)
   for number in 0..200 {
-    records.plan.stages.insert(2, Stage { ..records.plan.stages[2], name: "brownout {number}" })
+    another = Stage { ..records.plan.stages[brownout], name: "brownout {number}" }
+    records.plan.stages.insert(brownout, another)
   }
 
   expect removal_seen_from(records, 10) == :past_calendar
@@ -168,7 +161,7 @@ test "a recent extension earns a name its notice, even once it has expired" {
 test "a recent former_before doesn't cut the quiet days short" {
   var records = legacy_records("x.........", 9)
   records.plan.former_before = day(10)
-  expect assess(records, day(10)).stages[3].blockers
+  expect assess(records, day(10)).stages[removal].blockers
     == [Blocker { team: "legacy", reason: :recent_call(day(9)), days_left: 3 }]
   expect removal_seen_from(records, 10) == :on(day(13))
 }
@@ -178,7 +171,7 @@ test "a future former_before is refused, and rewinding gives every name its noti
   date = day(each(11, 100_000))
   records.plan.former_before = date
   expect assess(records, day(10)) fails FutureEntry { date, source: :former_before }
-  expect assess(records.as_of(day(10)), day(10)).stages[3].blockers == [
+  expect assess(records.as_of(day(10)), day(10)).stages[removal].blockers == [
     Blocker { team: "legacy", reason: :not_told, days_left: 8 },
     Blocker { team: "legacy", reason: :recent_call(day(9)), days_left: 3 },
   ]
