@@ -1,5 +1,5 @@
 #!/bin/sh
-# Adds the library to a new project, using README.md's own commands and example.
+# Adds the library to a new project and runs the command, using README.md's own examples.
 set -eu
 
 library=$(cd "$(dirname "$0")/.." && pwd)
@@ -15,8 +15,9 @@ readme_block stet > src/main.stet
 stet run > ../printed
 
 { echo 'May remove: false'; cat example/report.txt; } | diff - ../printed
-"$PROGRAM" example/plan.json example/events.json example/usage.csv --today 2027-01-07 |
-  diff - example/report.txt
+
+readme_block text | diff - example/report.txt
+"$PROGRAM" $(sed -n 's|^    tmp/main ||p' "$library/README.md") | diff - example/report.txt
 
 sed 's|^import retirement|import acme/retirement|' "$library/test/caller.tests" > src/caller.tests
 stet test src/caller.tests
