@@ -1,5 +1,5 @@
-// Compares the library with a slow model, which is written from the rules in NOTES.md and counts
-// days one at a time.
+// Compares the library with a slow model, which is written from the rules in README.md and
+// NOTES.md, and counts days one at a time.
 import random { Rng }
 import ./blockers { Blocker }
 import ./events { Events, Extension, Notice, Objection, Outage, Replacement }
