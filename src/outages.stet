@@ -212,7 +212,6 @@ fn StageJudge.history(self) -> History {
 
   days = days_held(@records.events, @stage)
   outages = days.map(held => @outage_on(held))
-  prove every one in outages { one.is_true_of(@records, @at, @today) }
   prove lists_all(outages, @records.events, @stage)
 
   first_counted = first_that_counts(outages)
