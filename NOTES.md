@@ -20,7 +20,7 @@ None.
 ### Teams and clocks
 - A team is any name in the plan's `teams`, in an event, or on a usage row with calls. It has to be told even if it has only objected.
 - Names are compared exactly, so `Ads` and `ads` are two teams. A name can't be blank, or begin or end with a space.
-- A former user that holds a stage back, or spoils an outage or calls during one, is named there as any team is. A later resolution or expiry leaves it former, and so does a replacement of its own.
+- A former user is named as any team is when it blocks a stage, holds the feature open, spoils an outage or calls on an outage's day. A later resolution or expiry leaves it former, and so does a replacement of its own.
 - A notice period of N days that starts on the 1st is served on day 1 + N. No reminder, later release, extension or return moves a clock.
 - Two replacements with the same name and release date, which some team can use both of, have to agree on `withdrawn`. Any others are separate replacements.
 - A team's longest extension decides, and a later, shorter one doesn't cut it short.

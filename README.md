@@ -60,6 +60,8 @@ The usage log begins on 2026-12-26, and lacks:
 
 The report lists what blocks the next stage and removal. Here the one-day outage needs 30 days of notice, which payroll hasn't had yet, and 3 quiet days, which ads hasn't. The report also points out that ads **returned**, by calling again after it had gone quiet.
 
+Some blockers are marked `needs action`, because waiting won't clear them. The removal date is then **conditional**. It assumes that today every missing notice and replacement is given and every objection resolved, and that each required outage that's still owed is held when first permitted.
+
 Without `--today`, the command uses today's date in UTC. It refuses an entry that's dated later, and names the latest one and its file. To see a past day, add `--rewind`, which leaves out what happened since. If there was any such entry, a last line that begins with `Rewound:` names the latest, though there may be others.
 
 The command exits with 0 after a report, 2 for bad input, and 3 if the output couldn't be written.
@@ -179,7 +181,7 @@ For any records, `assess` is proved not to panic, and to refuse just a later dat
 - The permitted stage is the furthest that the rules above allow. So no stage comes before every team but the former users has had its notice, or before each earlier required outage has counted and soaked.
 - No trial outage or removal is permitted while an objection is open or yesterday is missing, and no removal while an extension is unexpired. A missing day never counts as quiet.
 - Each stage lists exactly its blockers, with the right team, reason and days left. The teams that are named as holding the feature open are exactly those that block removal.
-- The earliest removal date is the first day that the rules would allow, with no more calls or gaps. A conditional date also assumes that all that needs action is settled today, and each owed outage held when first permitted.
+- The earliest removal date is the first day that the rules would allow, with no more calls or gaps. So is a conditional date, on its assumptions.
 - The outages that are listed are those on record, with the right callers. Each counts exactly when none of the five reasons applies.
 - The teams and their clocks, quiet runs and returns are exact, as are the former users and the log's gaps. Every name with a logged call is listed as a team or as a former user, and never both.
 
